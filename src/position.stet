@@ -1,0 +1,161 @@
+// The rules of play: which moves a crow has, and what each one does.
+import ./pitcher { Measure, Pitcher, Volume }
+
+pub const max_pitchers = 26  // Each has a letter.
+
+pub table Crow | title: Str {
+  long         | "Long"
+  strong       | "Strong"
+}
+
+pub table Crow.rival(self) -> Crow {
+  :long   => :strong
+  :strong => :long
+}
+
+// How many rows a crow's beak reaches down, and the largest pebble that it can lift.
+pub data Body { beak: Measure, lift: Measure }
+
+pub data Rules { long: Body, strong: Body, has_splash: Bool = true }
+
+pub fn Rules.body(self, crow: Crow) -> Body {
+  match crow {
+    :long => @long
+    :strong => @strong
+  }
+}
+
+// A pitcher is named by its place in the row.
+pub type Move = drop(pebble: Measure, at: Size) | drink(at: Size)
+
+pub type Refusal = no_such_pitcher | not_in_heap | too_heavy | would_spill | out_of_reach
+
+pub type Pitchers = List<Pitcher> where it.size <= max_pitchers
+
+// All that decides how a game can go on. It has no scores, since they don't change what's best.
+pub data Position { rules: Rules, pitchers: Pitchers, heap: List<Measure>, turn: Crow }
+
+pub fn Position.water(self) -> Int { @pitchers.sum(pitcher => pitcher.water) }
+
+// Returns why the crow can't make the move, whoever's turn it is, or none if it can.
+pub fn Position.refusal(self, crow: Crow, move: Move) -> Refusal? {
+  body = @rules.body(crow)
+  match move {
+    :drop(pebble, at) => {
+      if at >= @pitchers.size { return :no_such_pitcher }
+      if not @heap.has(pebble) { return :not_in_heap }
+      if pebble > body.lift { return :too_heavy }
+      if pebble > @pitchers[at].room() { return :would_spill }
+    }
+    :drink(at) => {
+      if at >= @pitchers.size { return :no_such_pitcher }
+      if @pitchers[at].reach(body.beak) == 0 { return :out_of_reach }
+    }
+  }
+
+  none
+}
+
+pub fn Position.allows(self, move: Move) -> Bool { @refusal(@turn, move) is none }
+
+// Lists the moves of the crow whose turn it is. Drinks come first, since they're often best.
+pub fn Position.moves(self) -> List<Move> {
+  claim every move: Move { result.has(move) == @allows(move) }
+
+  body = @rules.body(@turn)
+  var moves = List<Move>()
+  for at, pitcher in @pitchers {
+    if pitcher.reach(body.beak) > 0 { moves.push(:drink(at)) }
+  }
+
+  for index, pebble in @heap {
+    if pebble > body.lift or @heap[..index].has(pebble) { continue }
+    for at, pitcher in @pitchers {
+      if pebble <= pitcher.room() { moves.push(:drop(pebble, at)) }
+    }
+  }
+
+  moves
+}
+
+pub fn Position.can_move(self, crow: Crow) -> Bool {
+  claim result == any move: Move { @refusal(crow, move) is none }
+
+  body = @rules.body(crow)
+  for at, pitcher in @pitchers {
+    if pitcher.reach(body.beak) > 0 {
+      prove @refusal(crow, :drink(at)) is none
+      return true
+    }
+
+    for pebble in @heap {
+      if pebble <= body.lift and pebble <= pitcher.room() {
+        prove @refusal(crow, :drop(pebble, at)) is none
+        return true
+      }
+    }
+  }
+
+  false
+}
+
+pub fn Position.is_over(self) -> Bool { not @can_move(@turn) }
+
+// Gives the turn to a crow, or to its rival if it has no move.
+pub fn Position.give_turn(edit self, crow: Crow) {
+  claim self == Position { ..old self, turn: @turn }
+
+  @turn = if @can_move(crow) { crow } else { crow.rival() }
+}
+
+// A stone that the rival couldn't lift startles it, so the same crow goes again.
+pub fn Position.is_splash(self, move: Move) -> Bool {
+  @rules.has_splash and move is :drop(pebble, _) and pebble > @rules.body(@turn.rival()).lift
+}
+
+// Returns how much the move drinks.
+pub fn Position.sips(self, move: Move) -> Volume {
+  require @allows(move)
+
+  match move {
+    :drop(_, _) => 0
+    :drink(at) => @pitchers[at].reach(@rules.body(@turn).beak)
+  }
+}
+
+pub fn Position.after(self, move: Move) -> Position {
+  require @allows(move)
+
+  // Only drinking takes water away.
+  claim result.water() == @water() - @sips(move)
+
+  // No pitcher loses stone. What the pitchers gain is what the heap loses.
+  claim result.pitchers.size == @pitchers.size
+  claim every at, pitcher in @pitchers { result.pitchers[at].stones >= pitcher.stones }
+  claim all_stone(result) == all_stone(self)
+
+  // The game ends, and only when both crows are stuck.
+  claim 0 <= most_moves_left(result) < most_moves_left(self)
+  claim if result.is_over() { not result.can_move(:long) and not result.can_move(:strong) }
+
+  var next = copy self
+  match move {
+    :drop(pebble, at) => {
+      _ = next.heap.remove(@heap.find(pebble) else panic("an allowed pebble is in the heap"))
+      next.pitchers[at] = @pitchers[at].with_pebble(pebble)
+    }
+    :drink(at) => next.pitchers[at] = @pitchers[at].after_drink(@rules.body(@turn).beak)
+  }
+
+  next.give_turn(if @is_splash(move) { @turn } else { @turn.rival() })
+  next
+}
+
+pub spec fn all_stone(position: Position) -> Int {
+  position.heap.sum() + position.pitchers.sum(pitcher => pitcher.stones)
+}
+
+// Each move uses up a pebble or at least one sip.
+pub spec fn most_moves_left(position: Position) -> Int {
+  position.heap.size + position.pitchers.sum(pitcher => pitcher.water)
+}

@@ -1,0 +1,48 @@
+// Small positions for the other tests.
+import ./pitcher { Pitcher }
+import ./position { Body, Crow, Position, Rules }
+
+pub const usual_rules = Rules { long: Body { beak: 3, lift: 3 }, strong: Body { beak: 2, lift: 5 } }
+
+// In both pitchers the water is just below Long's beak.
+pub fn two_pitchers() -> Position {
+  Position {
+    rules: usual_rules,
+    pitchers: [
+      Pitcher { width: 1, height: 6, water: 3 },
+      Pitcher { width: 2, height: 5, water: 4 },
+    ],
+    heap: [4, 2, 2, 1],
+    turn: :long,
+  }
+}
+
+// Any bytes describe a position that's small enough to try every line of play in.
+pub data Sample {
+  pitchers: [(u8, u8, u8); 2],
+  heap: [u8; 4],
+  beak: u8,
+  lift: u8,
+  has_splash: Bool,
+  first: Crow,
+}
+
+pub fn Sample.position(self) -> Position {
+  var position = Position {
+    rules: Rules {
+      long: Body { beak: 2 + Int(@beak) % 2, lift: 1 + Int(@lift) % 3 },
+      strong: Body { beak: 1, lift: 4 },
+      has_splash: @has_splash,
+    },
+    pitchers: @pitchers.map(((wide, deep, empty)) => {
+      width = 1 + Int(wide) % 3
+      height = 5 - Int(deep) % 3
+      Pitcher { width, height, water: (2 * width + Int(empty)) % (width * height + 1) }
+    }),
+    heap: @heap.map(size => 1 + Int(size) % 5),
+    turn: @first,
+  }
+
+  position.give_turn(@first)
+  position
+}
