@@ -28,6 +28,12 @@ pub fn Rules.body(self, crow: Crow) -> Body {
 // A pitcher is named by its place in the row.
 pub type Move = drop(pebble: Measure, at: Size) | drink(at: Size)
 
+pub fn Move.pitcher(self) -> Size {
+  match self {
+    :drop(_, at) | :drink(at) => at
+  }
+}
+
 pub type Refusal = no_such_pitcher | not_in_heap | too_heavy | would_spill | out_of_reach
 
 pub type Pitchers = List<Pitcher> where it.size <= max_pitchers
@@ -39,16 +45,16 @@ pub fn Position.water(self) -> Int { @pitchers.sum(pitcher => pitcher.water) }
 
 // Returns why the crow can't make the move, whoever's turn it is, or none if it can.
 pub fn Position.refusal(self, crow: Crow, move: Move) -> Refusal? {
+  if move.pitcher() >= @pitchers.size { return :no_such_pitcher }
+
   body = @rules.body(crow)
   match move {
     :drop(pebble, at) => {
-      if at >= @pitchers.size { return :no_such_pitcher }
       if not @heap.has(pebble) { return :not_in_heap }
       if pebble > body.lift { return :too_heavy }
       if pebble > @pitchers[at].room() { return :would_spill }
     }
     :drink(at) => {
-      if at >= @pitchers.size { return :no_such_pitcher }
       if @pitchers[at].reach(body.beak) == 0 { return :out_of_reach }
     }
   }

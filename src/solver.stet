@@ -1,0 +1,191 @@
+// Works out exactly what a position is worth when both crows play their best.
+import ./position { Crow, Move, Position, most_moves_left }
+
+// The definition of best play: how many more sips than its rival the crow to move will drink from
+// here on, if each always picks the move that's worth most.
+pub spec fn worth(position: Position) -> Int {
+  decreases (most_moves_left(position), 2, 0)
+
+  moves = legal_moves(position, position.pitchers.size)
+  if moves.is_empty() { 0 } else { best_of(position, moves, moves.size) }
+}
+
+// The legal moves at the first `count` pitchers.
+spec fn legal_moves(position: Position, count: Size) -> [Move] {
+  claim every move: Move {
+    result.has(move) == (position.allows(move) and move.pitcher() < count)
+  }
+
+  if count == 0 {
+    []
+  } else {
+    legal_moves(position, count - 1) + moves_at(position, count - 1)
+  }
+}
+
+spec fn moves_at(position: Position, at: Size) -> [Move] {
+  claim every move: Move {
+    result.has(move) == (position.allows(move) and move.pitcher() == at)
+  }
+
+  drops = position.heap.map(pebble => Move.drop(pebble, at))
+  (drops + [Move.drink(at)]).filter(move => position.allows(move))
+}
+
+// The worth of the best of the first `count` moves.
+spec fn best_of(position: Position, moves: [Move], count: Int) -> Int {
+  require 1 <= count <= moves.size
+  require every move in moves { position.allows(move) }
+  decreases (most_moves_left(position), 1, count)
+  claim every i in 0..count { move_worth(position, moves[i]) <= result }
+  claim any i in 0..count { move_worth(position, moves[i]) == result }
+
+  last = move_worth(position, moves[count - 1])
+  if count == 1 { last } else { max(best_of(position, moves, count - 1), last) }
+}
+
+pub spec fn move_worth(position: Position, move: Move) -> Int {
+  require position.allows(move)
+  decreases (most_moves_left(position), 0, 0)
+
+  next = position.after(move)
+  position.sips(move) + if next.turn == position.turn { worth(next) } else { -worth(next) }
+}
+
+pub spec fn worth_to(crow: Crow, position: Position) -> Int {
+  if position.turn == crow { worth(position) } else { -worth(position) }
+}
+
+pub proof fn no_move_beats_worth(position: Position) {
+  claim every move: Move {
+    if position.allows(move) { move_worth(position, move) <= worth(position) }
+  }
+}
+
+proof fn some_move_has_worth(position: Position) {
+  claim if position.is_over() { worth(position) == 0 }
+  claim if not position.is_over() {
+    any move: Move {
+      position.allows(move) and move_worth(position, move) == worth(position)
+    }
+  }
+}
+
+proof fn worth_is_within_water(position: Position) {
+  decreases most_moves_left(position)
+  claim -position.water() <= worth(position) <= position.water()
+
+  some_move_has_worth(position)
+  prove every move: Move {
+    if position.allows(move) {
+      -position.water() <= move_worth(position, move) <= position.water()
+    }
+  } by {
+    worth_is_within_water(position.after(move))
+  }
+}
+
+const max_effort = 4_000_000
+
+// Returns whether a position is small enough to solve while a player waits. The effort is an
+// estimate that never grows during a game, so what follows a small position is small too.
+pub fn is_small(position: Position) -> Bool {
+  count = position.pitchers.size
+
+  // Either crow or neither may have drunk from each pitcher, and a longer game has more levels.
+  var effort = 3.pow(count).checked_mul(position.heap.size + 1) else return false
+
+  // This multiplies by the number of ways to share the pebbles among the pitchers and the heap.
+  var seen = Map<Int, Int>()
+  for pebble in position.heap {
+    if effort > max_effort { return false }
+    edit copies = seen.get_or_insert(pebble, 0)
+    copies += 1
+    effort = effort * (copies + count) / copies
+  }
+
+  effort <= max_effort
+}
+
+data Bounds { low: Int, high: Int }
+
+// Remembers what its searches have found, so later questions about the same game are quick.
+pub type Solver { known: Map<Position, Bounds> }
+  claim every position, bounds in @known { bounds.low <= worth(position) <= bounds.high }
+
+pub fn Solver.new() -> Solver { Solver { known: Map() } }
+
+// Asks only whether the worth reaches a target, since then the first move that does settles it.
+fn Solver.reaches(edit self, position: Position, target: Int) -> Bool {
+  claim result == (worth(position) >= target)
+
+  proof no_move_beats_worth(position)
+  proof some_move_has_worth(position)
+  proof worth_is_within_water(position)
+  water = position.water()
+  var bounds = @known.get(position) else Bounds { low: -water, high: water }
+  if target <= bounds.low { return true }
+  if target > bounds.high { return false }
+
+  moves = position.moves()
+  if moves.is_empty() { return target <= 0 }
+  is_reached = @first_reaching(position, moves, target) is not none
+  if is_reached { bounds.low = target } else { bounds.high = target - 1 }
+  @known[position] = bounds
+  is_reached
+}
+
+fn Solver.first_reaching(edit self, position: Position, moves: [Move], target: Int) -> Move? {
+  proved require every move in moves { position.allows(move) }
+  claim if result is some(move) {
+    position.allows(move) and move_worth(position, move) >= target
+  }
+
+  claim if result is none {
+    every move in moves { move_worth(position, move) < target }
+  }
+
+  for move in moves {
+    next = position.after(move)
+    needed = target - position.sips(move)
+    is_reached = if next.turn == position.turn {
+      @reaches(next, needed)
+    } else {
+      not @reaches(next, 1 - needed)
+    }
+
+    if is_reached { return move }
+  }
+
+  none
+}
+
+// Returns how many more sips than its rival the crow will drink from here on, under best play.
+pub fn Solver.solve(edit self, crow: Crow, position: Position) -> Int {
+  claim result == worth_to(crow, position)
+
+  proof worth_is_within_water(position)
+  var high = position.water(), low = -high
+  while low < high {
+    invariant low <= worth(position) <= high
+
+    middle = high - (high - low) / 2
+    if @reaches(position, middle) { low = middle } else { high = middle - 1 }
+  }
+
+  if position.turn == crow { low } else { -low }
+}
+
+pub fn Solver.best_move(edit self, position: Position) -> Move {
+  require not position.is_over()
+  claim position.allows(result) and move_worth(position, result) == worth(position)
+
+  proof no_move_beats_worth(position)
+  proof some_move_has_worth(position)
+  target = @solve(position.turn, position)
+  found = @first_reaching(position, position.moves(), target)
+
+  // So the panic below can't happen.
+  prove found is not none
+  found else panic("some move has the best worth")
+}

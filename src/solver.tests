@@ -1,0 +1,41 @@
+import ./model
+import ./pitcher { Pitcher }
+import ./samples { Sample, two_pitchers }
+
+test "with one small pebble left, Long drops it where only Long can drink" {
+  position = Position { ..two_pitchers(), heap: [2] }
+  var solver = Solver.new()
+  expect solver.best_move(position) == :drop(2, 1)
+  expect solver.solve(:long, position) == 2 and solver.solve(:strong, position) == -2
+}
+
+test "it agrees with the plain model all through a game" (sample: Sample, picks: [u8; 12]) {
+  var solver = Solver.new(), position = sample.position()
+  for pick in picks {
+    expect solver.solve(:long, position) == model.long_gain(position)
+    if position.is_over() { return }
+
+    moves = position.moves()
+    position = position.after(moves[Int(pick) % moves.size])
+  }
+}
+
+test "two crows that play the best moves end with the solved lead" (sample: Sample) {
+  var solver = Solver.new(), position = sample.position(), lead = 0
+  while not position.is_over() {
+    move = solver.best_move(position)
+    lead += if position.turn == :long { position.sips(move) } else { -position.sips(move) }
+    position = position.after(move)
+  }
+
+  expect lead == model.long_gain(sample.position())
+}
+
+test "a position is large if it has many pebbles or many pitchers" {
+  expect is_small(two_pitchers())
+  expect not is_small(Position { ..two_pitchers(), heap: List.filled_by(12, i => i + 1) })
+  expect not is_small(Position { ..two_pitchers(), heap: List.filled(100_000, 1) })
+
+  row = List.filled(26, Pitcher { width: 1, height: 1, water: 1 })
+  expect not is_small(Position { ..two_pitchers(), pitchers: row, heap: [] })
+}
