@@ -1,0 +1,25 @@
+import ./samples { Sample, two_pitchers }
+
+test "the lead counts both crows' sips and the head start" {
+  head_start = HeadStart { crow: :strong, sips: 3 }
+  var game = Game.new(Setup { position: two_pitchers(), head_start })
+  game.play(:drop(2, 0))
+  game.play(:drink(0))
+  game.play(:drop(2, 1))
+  game.play(:drop(1, 0))
+  game.play(:drink(1))
+  expect game.drunk(:long) == 2 and game.drunk(:strong) == 1
+  expect game.lead(:long) == -2 and game.lead(:strong) == 2
+}
+
+test "a replay gives each earlier state of the game" (sample: Sample, picks: [u8; 12]) {
+  var game = Game.new(Setup { position: sample.position() }), states = List<Game>()
+  for pick in picks {
+    states.push(game)
+    moves = game.position.moves()
+    if moves.is_empty() { break }
+    game.play(moves[Int(pick) % moves.size])
+  }
+
+  for count, state in states { expect game.replayed(count) == state }
+}
