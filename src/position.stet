@@ -114,6 +114,13 @@ pub fn Position.give_turn(edit self, crow: Crow) {
   @turn = if @can_move(crow) { crow } else { crow.rival() }
 }
 
+// Readies a starting position. With the largest pebbles first, equal heaps compare as equal and
+// the solver tries the boldest drops first.
+pub fn Position.tidy(edit self) {
+  @heap.sort_by(pebble => -pebble)
+  @give_turn(@turn)
+}
+
 // A stone that the rival couldn't lift startles it, so the same crow goes again.
 pub fn Position.is_splash(self, move: Move) -> Bool {
   @rules.has_splash and move is :drop(pebble, _) and pebble > @rules.body(@turn.rival()).lift

@@ -1,0 +1,83 @@
+import ./samples { Sample, two_pitchers }
+import ./solver { Solver }
+
+fn read(text: Str) -> Setup {
+  var rng = random.new(1)
+  parse(text, edit rng)
+}
+
+test "words change the named setup, or else the garden" {
+  expect read("pitchers=1x6:3,2x5:4 heap=2,1,4,2") == Setup { position: two_pitchers() }
+  expect read("") == read("garden")
+  expect read("porch heap=2").position == Position { ..read("porch").position, heap: [2] }
+  expect read("head-start=strong:2").head_start == HeadStart { crow: :strong, sips: 2 }
+  expect read("beaks=5,1 lifts=2,4 splash=no").position.rules == Rules {
+    long: Body { beak: 5, lift: 2 },
+    strong: Body { beak: 1, lift: 4 },
+    has_splash: false,
+  }
+}
+
+test "a crow that has no first move doesn't begin" {
+  expect read("first=long heap=5").position.turn == :strong
+}
+
+test "a bad setup is refused with its reason" {
+  expect read(each("attic", "porch garden", "size=3", "heap=1 random")) fails :unknown_word
+  expect read(each("heap=0", "heap=1001", "pitchers=0x1:0", "beaks=3,-1")) fails :bad_measure
+  expect read("pitchers=2x3:7") fails :overfull
+  expect read("pitchers=" + List.filled(27, "1x1:1").join(",")) fails :too_many_pitchers
+  expect read("beaks=2,2") fails :beak_not_longer
+  expect read("lifts=5,5") fails :lift_not_greater
+  expect read("heap=") fails :no_moves
+}
+
+test "a value in the wrong form is refused" {
+  expect read(
+    each("pitchers=", "pitchers=2x3", "pitchers=2:3", "pitchers=2x3:-1")
+  ) fails :bad_value(:pitchers)
+}
+
+test "other values in the wrong form are refused" {
+  word = each(
+    "heap=1,,2",
+    "heap=99999999999999999999",
+    "beaks=3",
+    "first=me",
+    "splash=1",
+    "head-start=long",
+    "head-start=long:-1",
+  )
+  expect read(word) fails :bad_value(_)
+}
+
+test "a setup's description reads back" (sample: Sample, head_start: HeadStart) {
+  var setup = Setup { position: sample.position(), head_start }
+  if head_start.sips == 0 { setup.head_start = HeadStart {} }
+  setup.position.tidy()
+  if setup.position.is_over() {
+    expect read(describe(setup)) fails :no_moves
+  } else {
+    expect read(describe(setup)) == setup
+  }
+}
+
+test "a random setup can be played and solved" (seed: u64) {
+  var rng = random.new(seed)
+  position = parse("random", edit rng).position
+  expect not position.is_over() and solver.is_small(position)
+}
+
+test "the named setups are as their summaries say" {
+  var solver = Solver.new()
+  expect solver.solve(:long, read("porch").position) == 1
+  expect solver.solve(:strong, read("orchard").position) == 1
+
+  garden = read("garden").position
+  expect garden.moves().filter(move => solver.solve(:long, garden.after(move)) > 0).size == 1
+}
+
+test "only the market is too large to solve" {
+  named = each(Named.all)
+  expect solver.is_small(read(named.name).position) == (named != :market)
+}
