@@ -1,6 +1,9 @@
 // Small positions for the other tests.
+import random
+import ./game { Setup }
 import ./pitcher { Pitcher }
 import ./position { Body, Crow, Position, Rules }
+import ./setups
 
 pub const usual_rules = Rules { long: Body { beak: 3, lift: 3 }, strong: Body { beak: 2, lift: 5 } }
 
@@ -45,4 +48,9 @@ pub fn Sample.position(self) -> Position {
 
   position.give_turn(@first)
   position
+}
+
+pub fn setup_of(words: Str) -> Setup {
+  var rng = random.new(1)
+  setups.parse(words, edit rng)
 }

@@ -1,17 +1,12 @@
-import ./samples { Sample, two_pitchers }
+import ./samples { Sample, setup_of, two_pitchers }
 import ./solver { Solver }
 
-fn read(text: Str) -> Setup {
-  var rng = random.new(1)
-  parse(text, edit rng)
-}
-
 test "words change the named setup, or else the garden" {
-  expect read("pitchers=1x6:3,2x5:4 heap=2,1,4,2") == Setup { position: two_pitchers() }
-  expect read("") == read("garden")
-  expect read("porch heap=2").position == Position { ..read("porch").position, heap: [2] }
-  expect read("head-start=strong:2").head_start == HeadStart { crow: :strong, sips: 2 }
-  expect read("beaks=5,1 lifts=2,4 splash=no").position.rules == Rules {
+  expect setup_of("pitchers=1x6:3,2x5:4 heap=2,1,4,2") == Setup { position: two_pitchers() }
+  expect setup_of("") == setup_of("garden")
+  expect setup_of("porch heap=2").position == Position { ..setup_of("porch").position, heap: [2] }
+  expect setup_of("head-start=strong:2").head_start == HeadStart { crow: :strong, sips: 2 }
+  expect setup_of("beaks=5,1 lifts=2,4 splash=no").position.rules == Rules {
     long: Body { beak: 5, lift: 2 },
     strong: Body { beak: 1, lift: 4 },
     has_splash: false,
@@ -19,21 +14,21 @@ test "words change the named setup, or else the garden" {
 }
 
 test "a crow that has no first move doesn't begin" {
-  expect read("first=long heap=5").position.turn == :strong
+  expect setup_of("first=long heap=5").position.turn == :strong
 }
 
 test "a bad setup is refused with its reason" {
-  expect read(each("attic", "porch garden", "size=3", "heap=1 random")) fails :unknown_word
-  expect read(each("heap=0", "heap=1001", "pitchers=0x1:0", "beaks=3,-1")) fails :bad_measure
-  expect read("pitchers=2x3:7") fails :overfull
-  expect read("pitchers=" + List.filled(27, "1x1:1").join(",")) fails :too_many_pitchers
-  expect read("beaks=2,2") fails :beak_not_longer
-  expect read("lifts=5,5") fails :lift_not_greater
-  expect read("heap=") fails :no_moves
+  expect setup_of(each("attic", "porch garden", "size=3", "heap=1 random")) fails :unknown_word
+  expect setup_of(each("heap=0", "heap=1001", "pitchers=0x1:0", "beaks=3,-1")) fails :bad_measure
+  expect setup_of("pitchers=2x3:7") fails :overfull
+  expect setup_of("pitchers=" + List.filled(27, "1x1:1").join(",")) fails :too_many_pitchers
+  expect setup_of("beaks=2,2") fails :beak_not_longer
+  expect setup_of("lifts=5,5") fails :lift_not_greater
+  expect setup_of("heap=") fails :no_moves
 }
 
 test "a value in the wrong form is refused" {
-  expect read(
+  expect setup_of(
     each("pitchers=", "pitchers=2x3", "pitchers=2:3", "pitchers=2x3:-1")
   ) fails :bad_value(:pitchers)
 }
@@ -48,7 +43,7 @@ test "other values in the wrong form are refused" {
     "head-start=long",
     "head-start=long:-1",
   )
-  expect read(word) fails :bad_value(_)
+  expect setup_of(word) fails :bad_value(_)
 }
 
 test "a setup's description reads back" (sample: Sample, head_start: HeadStart) {
@@ -56,9 +51,9 @@ test "a setup's description reads back" (sample: Sample, head_start: HeadStart) 
   if head_start.sips == 0 { setup.head_start = HeadStart {} }
   setup.position.tidy()
   if setup.position.is_over() {
-    expect read(describe(setup)) fails :no_moves
+    expect setup_of(describe(setup)) fails :no_moves
   } else {
-    expect read(describe(setup)) == setup
+    expect setup_of(describe(setup)) == setup
   }
 }
 
@@ -70,14 +65,14 @@ test "a random setup can be played and solved" (seed: u64) {
 
 test "the named setups are as their summaries say" {
   var solver = Solver.new()
-  expect solver.solve(:long, read("porch").position) == 1
-  expect solver.solve(:strong, read("orchard").position) == 1
+  expect solver.solve(:long, setup_of("porch").position) == 1
+  expect solver.solve(:strong, setup_of("orchard").position) == 1
 
-  garden = read("garden").position
+  garden = setup_of("garden").position
   expect garden.moves().filter(move => solver.solve(:long, garden.after(move)) > 0).size == 1
 }
 
 test "only the market is too large to solve" {
   named = each(Named.all)
-  expect solver.is_small(read(named.name).position) == (named != :market)
+  expect solver.is_small(setup_of(named.name).position) == (named != :market)
 }
