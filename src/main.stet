@@ -1,10 +1,11 @@
 // crows [SETUP...]
+//
+// Reads a command from each line of standard input, and prints the replies.
 import cli
 import io
 import random
 import system
-import ./board
-import ./game { Game }
+import ./session { Session }
 import ./setups
 
 // Crows at the Pitchers, a take-away game for two crows.
@@ -14,6 +15,16 @@ data Options {
 
 Options is cli.Cli { setup as "SETUP" }
 
+fn converse(take session: Session) {
+  for line in session.open() { Console.print(line) }
+
+  var input = io.stdin()
+  while input.read_line() is some(typed) {
+    reply = session.respond(typed.utf8_lossy()) else return
+    for line in reply { Console.print(line) }
+  }
+}
+
 fn main() -> u8 {
   options = cli.read<Options>("crows") catch e { return cli.report(e) }
   var rng = random.new(u64(Random.below(1 << 48)))
@@ -21,6 +32,6 @@ fn main() -> u8 {
     return io.report(2, "crows: {system.unquoted_line(problem.message())}")
   }
 
-  for line in board.draw(Game.new(setup)) { Console.print(line) }
+  converse(Session.new(setup, rng)) catch e { return io.report(1, "crows: {e}") }
   0
 }

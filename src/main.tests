@@ -15,3 +15,15 @@ test "the command line chooses the setup" with scenarios {
     expect run_command("--help").stdout.contains("usage")
   })
 }
+
+test "it reads lines until quit, or until the input ends" with scenarios {
+  with_tool(() => {
+    stopped = run_command("porch", input: "1a\r\nquit\nrules\n")
+    expect stopped.exit_code == 0 and stopped.stdout.contains("Long drops 1 in a.")
+    expect not stopped.stdout.contains("take turns")
+
+    ended = run_command("porch", input: concat([[u8(0xff)], "\nhelp"]))
+    expect ended.exit_code == 0 and ended.stdout.contains("I don't understand that.")
+    expect ended.stdout.ends_with("board, rules, help, quit\n")
+  })
+}

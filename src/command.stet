@@ -1,0 +1,46 @@
+// Reads a line that the player typed.
+import ./pitcher { Measure }
+import ./position { Move }
+
+pub type Command = move(Move) | new_game(words: Text) | board | setups | rules | help | quit
+
+// Returns none if the line isn't a command. Capitals and extra spaces make no difference.
+pub fn parse(line: Str) -> Command? {
+  lowered = line.lower_ascii()
+  words = lowered.words().list()
+  match words {
+    [] | ["board"] => :board
+    ["new", ..] => :new_game(words[1..].join(" "))
+    ["setups"] => :setups
+    ["rules"] => :rules
+    ["help"] | ["?"] => :help
+    ["quit"] | ["exit"] => :quit
+    else => :move(try parse_move(words))
+  }
+}
+
+fn parse_move(words: [Str]) -> Move? {
+  match words {
+    ["drink", letter] | ["drink", "from", letter] => :drink(try parse_letter(letter))
+    ["drop", size, letter] | ["drop", size, "in", letter] | [size, letter] =>
+      parse_drop(size, letter)
+    [word] => {
+      letter = word.last_bytes(1)
+      if letter == word {
+        :drink(try parse_letter(letter))
+      } else {
+        parse_drop(word.trim_suffix(letter), letter)
+      }
+    }
+    else => none
+  }
+}
+
+fn parse_drop(size: Str, letter: Str) -> Move? {
+  :drop(try Measure.of(try size.to_int()), try parse_letter(letter))
+}
+
+fn parse_letter(word: Str) -> Size? {
+  [letter] = word.bytes else return none
+  if letter is 'a'..='z' { Int(letter - 'a') } else { none }
+}
