@@ -75,7 +75,9 @@ pub fn Position.moves(self) -> List<Move> {
   }
 
   for index, pebble in @heap {
-    if pebble > body.lift or @heap[..index].has(pebble) { continue }
+    // A game keeps its heap sorted, so equal pebbles are neighbors.
+    is_repeat = index > 0 and @heap[index - 1] == pebble
+    if is_repeat or pebble > body.lift { continue }
     for at, pitcher in @pitchers {
       if pebble <= pitcher.room() { moves.push(:drop(pebble, at)) }
     }

@@ -1,0 +1,41 @@
+// Picks a move in a position that's too large to solve, by looking a few moves ahead.
+import ./position { Move, Position }
+
+const max_depth = 6
+const max_effort = 20_000_000
+
+pub fn guess(position: Position) -> Move {
+  require not position.is_over()
+  claim position.allows(result)
+
+  depth = affordable_depth(position)
+  position.moves().max_by(move => move_estimate(position, move, depth - 1))
+    else panic("a game that isn't over has a move")
+}
+
+fn affordable_depth(position: Position) -> Int {
+  most_moves = position.pitchers.size * (Set.of(position.heap).size + 1)
+  var depth = 1, effort = most_moves * (position.heap.size + position.pitchers.size)
+  while depth < max_depth and effort <= max_effort / most_moves {
+    depth += 1
+    effort *= most_moves
+  }
+
+  depth
+}
+
+fn move_estimate(position: Position, move: Move, depth: Int) -> Int {
+  next = position.after(move)
+  rest = estimate(next, depth)
+  position.sips(move) + if next.turn == position.turn { rest } else { -rest }
+}
+
+// Where it stops looking, it supposes that the crow to move takes its largest drink.
+fn estimate(position: Position, depth: Int) -> Int {
+  if depth == 0 {
+    beak = position.rules.body(position.turn).beak
+    return position.pitchers.map(pitcher => pitcher.reach(beak)).max() else 0
+  }
+
+  position.moves().map(move => move_estimate(position, move, depth - 1)).max() else 0
+}
