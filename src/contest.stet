@@ -1,0 +1,75 @@
+// A game in which the computer may play one crow, and the score that it has promised.
+import ./game { Game }
+import ./guess
+import ./position { Crow, Move }
+import ./solver { Solver, is_small, no_move_beats_worth, worth_to }
+
+// The least lead that the computer's crow will end with. A negative one is a loss by at most that.
+pub data Prediction { crow: Crow, lead: Int }
+
+pub type Contest {
+  pub readonly game: Game,
+  pub readonly computer: Crow?,
+  pub readonly prediction: Prediction?,
+}
+  // On a solved setup the computer gets at least the score it predicted.
+  claim if @prediction is some(predicted) and @game.position.is_over() {
+    @game.lead(predicted.crow) >= predicted.lead
+  }
+
+  // A prediction is never withdrawn or lowered.
+  claim every method {
+    if old @prediction is some(earlier) {
+      @prediction is some(later) and later.crow == earlier.crow and later.lead >= earlier.lead
+    }
+  }
+
+  // It's the score that best play would give, so it's never a timid one.
+  claim if @prediction is some(predicted) {
+    @computer == predicted.crow and predicted.lead == final_lead(@game, predicted.crow)
+  }
+
+// The lead that a crow ends with, if both play their best from here on.
+pub spec fn final_lead(game: Game, crow: Crow) -> Int {
+  game.lead(crow) + worth_to(crow, game.position)
+}
+
+pub fn Contest.new(take game: Game, computer: Crow?, edit solver: Solver) -> Contest {
+  claim result.game == old game and result.computer == computer
+  claim if computer is not none and is_small(result.game.position) { result.prediction is not none }
+
+  prediction = predict(game, computer, false, edit solver)
+  Contest { game, computer, prediction }
+}
+
+fn predict(game: Game, computer: Crow?, was_solved: Bool, edit solver: Solver) -> Prediction? {
+  crow = try computer
+  if not was_solved and not is_small(game.position) { return none }
+  Prediction { crow, lead: game.lead(crow) + solver.solve(crow, game.position) }
+}
+
+pub fn Contest.is_computers_turn(self) -> Bool {
+  @computer == @game.position.turn and not @game.position.is_over()
+}
+
+pub fn Contest.play_for_player(edit self, move: Move, edit solver: Solver) {
+  require @game.position.allows(move) and not @is_computers_turn()
+
+  proof no_move_beats_worth(@game.position)
+  @game.play(move)
+  @prediction = predict(@game, @computer, @prediction is not none, edit solver)
+}
+
+pub fn Contest.play_for_computer(edit self, edit solver: Solver) {
+  require @is_computers_turn()
+
+  move = if @prediction is none {
+    guess.guess(@game.position)
+  } else {
+    solver.best_move(@game.position)
+  }
+
+  // allow(slow-guard): it's one check of a move, after a whole search.
+  @game.play(move)
+  @prediction = predict(@game, @computer, @prediction is not none, edit solver)
+}

@@ -1,0 +1,56 @@
+import ./game { Setup }
+import ./model
+import ./samples { Sample, setup_of }
+
+// Returns the worst lead that the computer ends with, over every way that the player could go on.
+fn worst_lead(take contest: Contest, crow: Crow, edit solver: Solver) -> Int {
+  while contest.is_computers_turn() { contest.play_for_computer(edit solver) }
+
+  var worst: Int? = none
+  for move in contest.game.position.moves() {
+    var next = copy contest
+    next.play_for_player(move, edit solver)
+    lead = worst_lead(next, crow, edit solver)
+    worst = min(lead, worst else lead)
+  }
+
+  worst else contest.game.lead(crow)
+}
+
+test "no line of play holds the computer below its prediction" (sample: Sample, crow: Crow) {
+  var solver = Solver.new()
+  contest = Contest.new(Game.new(Setup { position: sample.position() }), crow, edit solver)
+  gain = model.long_gain(sample.position())
+  lead = if crow == :long { gain } else { -gain }
+  expect contest.prediction == Prediction { crow, lead }
+  expect worst_lead(contest, crow, edit solver) == lead
+}
+
+test "a player's mistake raises the prediction" {
+  var solver = Solver.new()
+  game = Game.new(setup_of("pitchers=1x6:3,2x5:4 heap=2 head-start=strong:5"))
+  var contest = Contest.new(game, :strong, edit solver)
+  expect contest.prediction?.lead == 3
+
+  contest.play_for_player(:drop(2, 0), edit solver)
+  expect contest.prediction?.lead == 5
+}
+
+test "in a large game it guesses until it can predict" {
+  var solver = Solver.new()
+  game = Game.new(setup_of("pitchers=1x6:3,1x6:3,2x5:4,2x6:3,2x4:1,3x4:2 heap=1,2,3,4,5"))
+  var contest = Contest.new(game, :strong, edit solver), first: Prediction? = none
+  expect contest.prediction is none
+
+  while not contest.game.position.is_over() {
+    if contest.is_computers_turn() {
+      contest.play_for_computer(edit solver)
+    } else {
+      contest.play_for_player(contest.game.position.moves()[0], edit solver)
+    }
+
+    first = first else contest.prediction
+  }
+
+  expect first is some(predicted) and contest.game.lead(:strong) >= predicted.lead
+}
