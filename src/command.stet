@@ -1,8 +1,23 @@
 // Reads a line that the player typed.
 import ./pitcher { Measure }
-import ./position { Move }
+import ./position { Crow, Move }
 
-pub type Command = move(Move) | new_game(words: Text) | board | setups | rules | help | quit
+// The crow that the player takes. With both, two people play and the computer only advises.
+pub table Side | computer: Crow? {
+  long         | :strong
+  strong       | :long
+  both         | none
+}
+
+pub type Command =
+  | move(Move)
+  | new_game(words: Text)
+  | play(Side)
+  | board
+  | setups
+  | rules
+  | help
+  | quit
 
 // Returns none if the line isn't a command. Capitals and extra spaces make no difference.
 pub fn parse(line: Str) -> Command? {
@@ -11,6 +26,7 @@ pub fn parse(line: Str) -> Command? {
   match words {
     [] | ["board"] => :board
     ["new", ..] => :new_game(words[1..].join(" "))
+    ["play", side] => :play(try Side.from_name(side))
     ["setups"] => :setups
     ["rules"] => :rules
     ["help"] | ["?"] => :help

@@ -1,19 +1,21 @@
-// crows [SETUP...]
+// crows [--play long|strong|both] [SETUP...]
 //
 // Reads a command from each line of standard input, and prints the replies.
 import cli
 import io
 import random
 import system
+import ./command { Side }
 import ./session { Session }
 import ./setups
 
 // Crows at the Pitchers, a take-away game for two crows.
 data Options {
-  setup: List<Text>,  // porch, garden, orchard, market or random, and words like heap=1,2,5
+  play: Side = :long,  // the crow that you play, or both for two players
+  setup: List<Text>,   // porch, garden, orchard, market or random, and words like heap=1,2,5
 }
 
-Options is cli.Cli { setup as "SETUP" }
+Options is cli.Cli { play as "--play", setup as "SETUP" }
 
 fn converse(take session: Session) {
   for line in session.open() { Console.print(line) }
@@ -32,6 +34,6 @@ fn main() -> u8 {
     return io.report(2, "crows: {system.unquoted_line(problem.message())}")
   }
 
-  converse(Session.new(setup, rng)) catch e { return io.report(1, "crows: {e}") }
+  converse(Session.new(setup, options.play, rng)) catch e { return io.report(1, "crows: {e}") }
   0
 }

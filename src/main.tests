@@ -12,6 +12,8 @@ test "the command line chooses the setup" with scenarios {
       stderr: "crows: Long's beak has to be longer than Strong's.\n",
     }
 
+    expect run_command("--play strong porch").stdout.ends_with("Your move, Strong.\n")
+    expect run_command("--play both porch").stdout.ends_with("Long to move.\n")
     expect run_command("--help").stdout.contains("usage")
   })
 }

@@ -1,5 +1,6 @@
 // The sentences that tell a player what happened.
 import ./board { letter, sips }
+import ./contest { Contest, Prediction }
 import ./game { Game, Turn }
 import ./position { Crow, Move, Position, Refusal }
 
@@ -21,6 +22,7 @@ pub const help = """
   drink b, or b    drink from pitcher b
   new              start this setup again
   new SETUP        start another, as in: new orchard
+  play strong      start again as Strong. You can also play long, or both
   setups           list the setups, and the words that change one
   board, rules, help, quit
   """
@@ -65,8 +67,23 @@ pub fn outcome(long_lead: Int) -> Text {
   "{winner.title} wins by {long_lead.abs()}"
 }
 
-pub fn status(game: Game) -> Text {
-  position = game.position
-  if position.is_over() { return "Game over: {outcome(game.lead(:long))}." }
-  "{position.turn.title} to move."
+pub fn promise(prediction: Prediction) -> Text {
+  lead = prediction.lead
+  if lead > 0 {
+    "I'll win by at least {lead}"
+  } else if lead == 0 {
+    "I'll get at least a draw"
+  } else {
+    "I'll lose by at most {-lead}"
+  }
+}
+
+pub fn status(contest: Contest) -> Text {
+  position = contest.game.position
+  if position.is_over() { return "Game over: {outcome(contest.game.lead(:long))}." }
+  if contest.computer is none {
+    "{position.turn.title} to move."
+  } else {
+    "Your move, {position.turn.title}."
+  }
 }

@@ -1,16 +1,20 @@
 // The conversation with the player. It takes a line and returns lines, and uses no ports.
 import random
 import ./board
-import ./command { Command }
-import ./game { Game, Setup, Turn }
+import ./command { Side }
+import ./contest { Contest, Prediction }
+import ./game { Game, Setup }
 import ./phrases
-import ./position { Move }
+import ./position { Crow, Move }
 import ./setups
+import ./solver { Solver }
 
-pub type Session { game: Game, rng: random.Rng }
+pub type Session { contest: Contest, solver: Solver, rng: random.Rng }
 
-pub fn Session.new(setup: Setup, rng: random.Rng) -> Session {
-  Session { game: Game.new(setup), rng }
+pub fn Session.new(setup: Setup, side: Side, rng: random.Rng) -> Session {
+  var solver = Solver.new()
+  contest = Contest.new(Game.new(setup), side.computer, edit solver)
+  Session { contest, solver, rng }
 }
 
 pub fn Session.open(edit self) -> List<Text> {
@@ -19,7 +23,7 @@ pub fn Session.open(edit self) -> List<Text> {
     "Type 2b to drop a pebble of size 2 in pitcher b, and b to drink from it. Or type rules or help.",
   ]
 
-  greeting + @start(@game.setup)
+  greeting + @introduce()
 }
 
 // Returns none if the player is leaving.
@@ -28,6 +32,7 @@ pub fn Session.respond(edit self, line: Str) -> List<Text>? {
   match parsed {
     :move(move) => @play(move)
     :new_game(words) => @new_game(words)
+    :play(side) => @start(@contest.game.setup, side.computer)
     :board => @view()
     :setups => setup_list()
     :rules => [phrases.rules]
@@ -36,28 +41,77 @@ pub fn Session.respond(edit self, line: Str) -> List<Text>? {
   }
 }
 
-fn Session.view(self) -> List<Text> { board.draw(@game) + [phrases.status(@game)] }
+fn Session.view(self) -> List<Text> { board.draw(@contest.game) + [phrases.status(@contest)] }
 
-fn Session.start(edit self, setup: Setup) -> List<Text> {
-  @game = Game.new(setup)
-  ["", "New game: {setups.describe(setup)}"] + @view()
+fn Session.start(edit self, setup: Setup, computer: Crow?) -> List<Text> {
+  // What the solver knows about another setup would only take up memory.
+  if setup.position != @contest.game.setup.position { @solver = Solver.new() }
+
+  @contest = Contest.new(Game.new(setup), computer, edit @solver)
+  @introduce()
+}
+
+fn Session.introduce(edit self) -> List<Text> {
+  var lines: List<Text> = ["", "New game: {setups.describe(@contest.game.setup)}"]
+  if @contest.computer is some(crow) {
+    outlook = if @contest.prediction is some(prediction) {
+      "I've solved this setup, and {phrases.promise(prediction)}."
+    } else {
+      "This setup is too large to solve, so I'll be guessing for a while."
+    }
+
+    lines.push("You're {crow.rival().title} and I'm {crow.title}. {outlook}")
+  }
+
+  lines + @let_computer_play()
 }
 
 fn Session.new_game(edit self, words: Str) -> List<Text> {
-  if words.is_empty() { return @start(@game.setup) }
+  if words.is_empty() { return @start(@contest.game.setup, @contest.computer) }
   setup = setups.parse(words, edit @rng) catch problem { return [problem.message()] }
-  @start(setup)
+  @start(setup, @contest.computer)
 }
 
 fn Session.play(edit self, move: Move) -> List<Text> {
-  before = @game.position
-  if before.is_over() { return ["The game is over. Type new for another."] }
-  if before.refusal(before.turn, move) is some(reason) {
-    return [phrases.refusal(before, move, reason)]
+  position = @contest.game.position
+  if position.is_over() { return ["The game is over. Type new for another."] }
+  if position.refusal(position.turn, move) is some(reason) {
+    return [phrases.refusal(position, move, reason)]
   }
 
-  @game.play(move)
-  [phrases.narration(Turn { before, move }, @game.position)] + @view()
+  earlier = @contest.prediction
+
+  // allow(slow-guard): it is one more check of a typed move.
+  @contest.play_for_player(move, edit @solver)
+  lines = @last_move_news(earlier)
+  lines + @let_computer_play()
+}
+
+// Plays until it's a person's turn or the game is over, and then shows the board.
+fn Session.let_computer_play(edit self) -> List<Text> {
+  var lines = List<Text>()
+  while @contest.is_computers_turn() {
+    earlier = @contest.prediction
+    @contest.play_for_computer(edit @solver)
+    lines += @last_move_news(earlier)
+  }
+
+  lines + @view()
+}
+
+// Tells of the last move, and of any change that it made to the prediction.
+fn Session.last_move_news(self, earlier: Prediction?) -> List<Text> {
+  game = @contest.game
+  turn = game.turns.last() else panic("a move has just been played")
+  var lines: List<Text> = [phrases.narration(turn, game.position)]
+  if @contest.prediction is some(prediction)
+      and earlier != prediction
+      and not game.position.is_over() {
+    cause = if earlier is none { "I've solved it from here" } else { "That helps me" }
+    lines.push("{cause}: {phrases.promise(prediction)}.")
+  }
+
+  lines
 }
 
 fn setup_list() -> List<Text> {

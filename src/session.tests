@@ -1,7 +1,7 @@
 import ./samples { setup_of }
 
-fn opened(words: Str) -> Session {
-  var session = Session.new(setup_of(words), random.new(1))
+fn opened(words: Str, side: Side = :both) -> Session {
+  var session = Session.new(setup_of(words), side, random.new(1))
   _ = session.open()
   session
 }
@@ -24,7 +24,7 @@ test "a skipped turn is announced" {
 
 test "a refused line says why, and changes nothing" {
   var session = opened("pitchers=1x3:1 heap=1,3,4 beaks=2,1")
-  before = session.game
+  before = session.contest.game
   expect session.say("1z") == "There's no pitcher z."
   expect session.say("2a") == "The heap has no pebble of that size."
   expect session.say("4a") == "Long can't lift more than 3."
@@ -32,20 +32,52 @@ test "a refused line says why, and changes nothing" {
   expect session.say("a") == "Long can't reach any water in a."
   expect session.say("caw") == "I don't understand that. Type help for the commands."
   expect session.say("new beaks=1,1") == "Long's beak has to be longer than Strong's."
-  expect session.game == before
+  expect session.contest.game == before
 }
 
 test "new starts the same setup again, or another" {
   var session = opened("porch")
   _ = session.say("1a")
   _ = session.say("new")
-  expect session.game == Game.new(setup_of("porch"))
+  expect session.contest.game == Game.new(setup_of("porch"))
 
   _ = session.say("new orchard")
-  expect session.game == Game.new(setup_of("orchard"))
+  expect session.contest.game == Game.new(setup_of("orchard"))
 }
 
 test "no line crashes it" (line: Text) {
   var session = opened("porch")
   _ = session.respond(line)
+}
+
+test "the computer answers a move, and says when a mistake helps it" {
+  var session = opened("pitchers=1x6:3,2x5:4 heap=2", :long)
+  expect session.say("new")
+    .contains("You're Long and I'm Strong. I've solved this setup, and I'll lose by at most 2.")
+  expect session.say("2a").starts_with("""
+    Long drops 2 in a.
+    That helps me: I'll get at least a draw.
+    Strong drinks 1 sip from a.
+    """)
+  expect session.say("board").ends_with("Your move, Long.")
+  expect session.say("a").contains("Game over: it's a draw.")
+}
+
+test "the computer opens the game if the first move is its own" {
+  var session = opened("porch", :long)
+  reply = session.say("play strong")
+  expect reply.contains("I'll win by at least 1.\nLong drops")
+  expect reply.ends_with("Your move, Strong.")
+}
+
+test "it says when it's guessing, and when it has solved the rest" {
+  var session = opened("porch", :long)
+  var transcript = session.say("new pitchers=1x6:3,1x6:3,2x5:4,2x6:3,2x4:1,3x4:2 heap=1,2,3,4,5")
+  expect transcript.contains("too large to solve")
+
+  while session.contest.game.position.moves().first() is some(move) {
+    transcript += session.say(phrases.move_name(move))
+  }
+
+  expect transcript.count("I've solved it from here") == 1
 }
