@@ -13,6 +13,9 @@ pub type Command =
   | move(Move)
   | new_game(words: Text)
   | play(Side)
+  | hint
+  | choices
+  | review
   | board
   | setups
   | rules
@@ -27,6 +30,9 @@ pub fn parse(line: Str) -> Command? {
     [] | ["board"] => :board
     ["new", ..] => :new_game(words[1..].join(" "))
     ["play", side] => :play(try Side.from_name(side))
+    ["hint"] => :hint
+    ["moves"] => :choices
+    ["review"] => :review
     ["setups"] => :setups
     ["rules"] => :rules
     ["help"] | ["?"] => :help

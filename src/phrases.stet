@@ -20,12 +20,17 @@ pub const rules = """
 pub const help = """
   drop 2 b, or 2b  drop a pebble of size 2 in pitcher b
   drink b, or b    drink from pitcher b
+  hint             show a best move
+  moves            list your moves, and what each would give away
+  review           show which moves so far gave away a sip
   new              start this setup again
   new SETUP        start another, as in: new orchard
   play strong      start again as Strong. You can also play long, or both
   setups           list the setups, and the words that change one
   board, rules, help, quit
   """
+
+pub const game_is_over = "The game is over. Type new for another."
 
 // Returns the move as a player would type it.
 pub fn move_name(move: Move) -> Text {

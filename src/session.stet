@@ -1,5 +1,6 @@
 // The conversation with the player. It takes a line and returns lines, and uses no ports.
 import random
+import ./advice
 import ./board
 import ./command { Side }
 import ./contest { Contest, Prediction }
@@ -33,6 +34,9 @@ pub fn Session.respond(edit self, line: Str) -> List<Text>? {
     :move(move) => @play(move)
     :new_game(words) => @new_game(words)
     :play(side) => @start(@contest.game.setup, side.computer)
+    :hint => [advice.hint(@contest.game, edit @solver)]
+    :choices => advice.choices(@contest.game, edit @solver)
+    :review => advice.review(@contest.game, edit @solver)
     :board => @view()
     :setups => setup_list()
     :rules => [phrases.rules]
@@ -74,7 +78,7 @@ fn Session.new_game(edit self, words: Str) -> List<Text> {
 
 fn Session.play(edit self, move: Move) -> List<Text> {
   position = @contest.game.position
-  if position.is_over() { return ["The game is over. Type new for another."] }
+  if position.is_over() { return [phrases.game_is_over] }
   if position.refusal(position.turn, move) is some(reason) {
     return [phrases.refusal(position, move, reason)]
   }
@@ -87,7 +91,8 @@ fn Session.play(edit self, move: Move) -> List<Text> {
   lines + @let_computer_play()
 }
 
-// Plays until it's a person's turn or the game is over, and then shows the board.
+// Plays until it's a person's turn or the game is over, and then shows the board. A game that's
+// over gets its review.
 fn Session.let_computer_play(edit self) -> List<Text> {
   var lines = List<Text>()
   while @contest.is_computers_turn() {
@@ -96,14 +101,16 @@ fn Session.let_computer_play(edit self) -> List<Text> {
     lines += @last_move_news(earlier)
   }
 
-  lines + @view()
+  lines += @view()
+  if @contest.game.position.is_over() { lines += advice.review(@contest.game, edit @solver) }
+  lines
 }
 
 // Tells of the last move, and of any change that it made to the prediction.
 fn Session.last_move_news(self, earlier: Prediction?) -> List<Text> {
   game = @contest.game
   turn = game.turns.last() else panic("a move has just been played")
-  var lines: List<Text> = [phrases.narration(turn, game.position)]
+  var lines: List<Text> = ["{game.turns.size}. {phrases.narration(turn, game.position)}"]
   if @contest.prediction is some(prediction)
       and earlier != prediction
       and not game.position.is_over() {

@@ -10,16 +10,17 @@ fn Session.say(edit self, line: Str) -> Text { (@respond(line) else panic("it qu
 
 test "two players play a game to its end" {
   var session = opened("pitchers=2x5:4 heap=1,4")
-  expect session.say("1a").starts_with("Long drops 1 in a.\n")
-  expect session.say("4a").starts_with("Strong drops 4 in a. Splash! Strong goes again.\n")
-  expect session.say("a").starts_with("Strong drinks 3 sips from a.\n")
+  expect session.say("1a").starts_with("1. Long drops 1 in a.\n")
+  expect session.say("4a").starts_with("2. Strong drops 4 in a. Splash! Strong goes again.\n")
+  expect session.say("a").starts_with("3. Strong drinks 3 sips from a.\n")
   expect session.say("a").contains("Sips: Long 1, Strong 3\nGame over: Strong wins by 2.")
   expect session.say("a") == "The game is over. Type new for another."
 }
 
 test "a skipped turn is announced" {
   var session = opened("pitchers=2x5:4 heap=1")
-  expect session.say("1a").starts_with("Long drops 1 in a. Strong has no move, so Long goes again.")
+  expect session.say("1a")
+    .starts_with("1. Long drops 1 in a. Strong has no move, so Long goes again.")
 }
 
 test "a refused line says why, and changes nothing" {
@@ -55,18 +56,20 @@ test "the computer answers a move, and says when a mistake helps it" {
   expect session.say("new")
     .contains("You're Long and I'm Strong. I've solved this setup, and I'll lose by at most 2.")
   expect session.say("2a").starts_with("""
-    Long drops 2 in a.
+    1. Long drops 2 in a.
     That helps me: I'll get at least a draw.
-    Strong drinks 1 sip from a.
+    2. Strong drinks 1 sip from a.
     """)
   expect session.say("board").ends_with("Your move, Long.")
-  expect session.say("a").contains("Game over: it's a draw.")
+  expect session.say("a").ends_with(
+    "Game over: it's a draw.\nMove 1 (Long, drop 2 a) gave away 2 sips. Best was drop 2 b."
+  )
 }
 
 test "the computer opens the game if the first move is its own" {
   var session = opened("porch", :long)
   reply = session.say("play strong")
-  expect reply.contains("I'll win by at least 1.\nLong drops")
+  expect reply.contains("I'll win by at least 1.\n1. Long drops")
   expect reply.ends_with("Your move, Strong.")
 }
 
@@ -80,4 +83,17 @@ test "it says when it's guessing, and when it has solved the rest" {
   }
 
   expect transcript.count("I've solved it from here") == 1
+}
+
+test "a player who follows the hints gets what the first one said" {
+  var session = opened("garden", :long)
+  expect session.say("hint").ends_with("Long wins by 1.")
+
+  var reply = ""
+  while session.say("hint").strip_prefix("Try ") is some(rest) {
+    reply = session.say(rest.cut('.').0)
+  }
+
+  expect reply.ends_with("Game over: Long wins by 1.\nNo move gave away a sip.")
+  expect session.say("moves") == phrases.game_is_over
 }

@@ -1,0 +1,66 @@
+// Puts the coach's verdicts into words.
+import ./board
+import ./coach { judge }
+import ./game { Game, Turn }
+import ./guess { guess }
+import ./phrases { move_name, outcome }
+import ./solver { Solver, is_small }
+
+// Lists each move that gave something away, by its number in the game.
+pub fn review(game: Game, edit solver: Solver) -> List<Text> {
+  if game.turns.is_empty() { return ["There are no moves to review yet."] }
+
+  var mistakes = List<Text>(), unjudged = 0
+  for index, turn in game.turns {
+    match judge(turn, edit solver) {
+      :too_large => unjudged += 1
+      :best => {}
+      :gave_away(sips, better) => {
+        played = "Move {index + 1} ({turn.before.turn.title}, {move_name(turn.move)})"
+        mistakes.push("{played} gave away {board.sips(sips)}. Best was {move_name(better)}.")
+      }
+    }
+  }
+
+  if unjudged == 0 {
+    return if mistakes.is_empty() { ["No move gave away a sip."] } else { mistakes }
+  }
+
+  caveat: List<Text> = ["Up to move {unjudged}, the game was too large to judge."]
+  if mistakes.is_empty() and unjudged < game.turns.size {
+    mistakes.push("No later move gave away a sip.")
+  }
+
+  caveat + mistakes
+}
+
+pub fn hint(game: Game, edit solver: Solver) -> Text {
+  position = game.position
+  if position.is_over() { return phrases.game_is_over }
+  if not is_small(position) {
+    return "This is too large to solve. My guess is {move_name(guess(position))}."
+  }
+
+  lead = game.lead(:long) + solver.solve(:long, position)
+  "Try {move_name(solver.best_move(position))}. With best play, {outcome(lead)}."
+}
+
+// Lists every move that could be played now, with what it would give away.
+pub fn choices(game: Game, edit solver: Solver) -> List<Text> {
+  before = game.position
+  if before.is_over() { return [phrases.game_is_over] }
+
+  if not is_small(before) {
+    return ["This is too large to solve, so I can't rank the moves."]
+  }
+
+  before.moves().map(move => {
+    remark = match judge(Turn { before: copy before, move }, edit solver) {
+      :too_large => panic("the position is small")
+      :best => "best"
+      :gave_away(sips, _) => "gives away {board.sips(sips)}"
+    }
+
+    "{move_name(move).pad_end(9)} {remark}"
+  })
+}

@@ -1,0 +1,42 @@
+import ./samples { setup_of }
+
+const one_pebble = "pitchers=1x6:3,2x5:4 heap=2"
+
+test "a hint gives a best move and the result that it leads to" {
+  var solver = Solver.new()
+  expect hint(Game.new(setup_of(one_pebble)), edit solver)
+    == "Try drop 2 b. With best play, Long wins by 2."
+  expect hint(Game.new(setup_of("{one_pebble} head-start=strong:3")), edit solver)
+    .ends_with("Strong wins by 1.")
+  expect hint(Game.new(setup_of("market")), edit solver)
+    .starts_with("This is too large to solve. My guess is drop")
+}
+
+test "each choice is listed with its cost" {
+  var solver = Solver.new()
+  expect choices(Game.new(setup_of(one_pebble)), edit solver)
+    == ["drop 2 a  gives away 2 sips", "drop 2 b  best"]
+}
+
+test "a review names the moves that gave away sips, and no others" {
+  var solver = Solver.new(), game = Game.new(setup_of("pitchers=1x6:3,2x5:4 heap=1,4 first=strong"))
+  expect review(game, edit solver) == ["There are no moves to review yet."]
+
+  game.play(:drop(1, 1))
+  expect review(game, edit solver) == ["No move gave away a sip."]
+
+  game = game.replayed(0)
+  game.play(:drop(4, 1))
+  game.play(:drop(1, 0))
+  game.play(:drink(1))
+  expect review(game, edit solver) == [
+    "Move 1 (Strong, drop 4 b) gave away 1 sip. Best was drop 1 b.",
+    "Move 2 (Strong, drop 1 a) gave away 4 sips. Best was drink b.",
+  ]
+}
+
+test "a review says which moves it couldn't judge" {
+  var solver = Solver.new(), game = Game.new(setup_of("market"))
+  game.play(:drop(1, 0))
+  expect review(game, edit solver) == ["Up to move 1, the game was too large to judge."]
+}
