@@ -16,6 +16,8 @@ pub type Command =
   | hint
   | choices
   | review
+  | undo
+  | retry(number: Int)
   | board
   | setups
   | rules
@@ -33,6 +35,8 @@ pub fn parse(line: Str) -> Command? {
     ["hint"] => :hint
     ["moves"] => :choices
     ["review"] => :review
+    ["undo"] => :undo
+    ["retry", number] => :retry(try number.to_int())
     ["setups"] => :setups
     ["rules"] => :rules
     ["help"] | ["?"] => :help

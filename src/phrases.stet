@@ -23,6 +23,8 @@ pub const help = """
   hint             show a best move
   moves            list your moves, and what each would give away
   review           show which moves so far gave away a sip
+  retry 3          replay the game up to move 3, and try something else there
+  undo             retry your last move
   new              start this setup again
   new SETUP        start another, as in: new orchard
   play strong      start again as Strong. You can also play long, or both

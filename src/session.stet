@@ -37,6 +37,8 @@ pub fn Session.respond(edit self, line: Str) -> List<Text>? {
     :hint => [advice.hint(@contest.game, edit @solver)]
     :choices => advice.choices(@contest.game, edit @solver)
     :review => advice.review(@contest.game, edit @solver)
+    :undo => @undo()
+    :retry(number) => @retry(number)
     :board => @view()
     :setups => setup_list()
     :rules => [phrases.rules]
@@ -88,6 +90,26 @@ fn Session.play(edit self, move: Move) -> List<Text> {
   // allow(slow-guard): it is one more check of a typed move.
   @contest.play_for_player(move, edit @solver)
   lines = @last_move_news(earlier)
+  lines + @let_computer_play()
+}
+
+fn Session.undo(edit self) -> List<Text> {
+  computer = @contest.computer
+  index = @contest.game.turns.find_last_where(turn => computer != turn.before.turn)
+    else return ["You have no move to take back."]
+  @retry(index + 1)
+}
+
+// The replay is a game of its own, so the computer predicts afresh.
+fn Session.retry(edit self, number: Int) -> List<Text> {
+  if not (1 <= number <= @contest.game.turns.size) { return ["There's no move {number} to retry."] }
+
+  @contest = Contest.new(@contest.game.replayed(number - 1), @contest.computer, edit @solver)
+  var lines: List<Text> = ["Back to move {number}."]
+  if @contest.prediction is some(prediction) {
+    lines.push("From here, {phrases.promise(prediction)}.")
+  }
+
   lines + @let_computer_play()
 }
 

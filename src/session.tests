@@ -97,3 +97,25 @@ test "a player who follows the hints gets what the first one said" {
   expect reply.ends_with("Game over: Long wins by 1.\nNo move gave away a sip.")
   expect session.say("moves") == phrases.game_is_over
 }
+
+test "undo goes back past the computer's answer, and takes back its prediction" {
+  var session = opened("pitchers=1x6:3,2x5:4 heap=2", :long)
+  start = session.contest.game
+  expect session.say("undo") == "You have no move to take back."
+
+  _ = session.say("2a")
+  expect session.say("undo").starts_with("Back to move 1.\nFrom here, I'll lose by at most 2.\n")
+  expect session.contest.game == start
+}
+
+test "retry goes back to any move, even after the game is over" {
+  var session = opened("pitchers=2x5:4 heap=1,4")
+  _ = session.say("1a")
+  after_one = session.contest.game
+  for line in ["4a", "a", "a"] { _ = session.say(line) }
+
+  number = each(0, 5, Int.min_value())
+  expect session.say("retry {number}") == "There's no move {number} to retry."
+  expect session.say("retry 2").ends_with("Strong to move.")
+  expect session.contest.game == after_one
+}
