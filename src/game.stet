@@ -38,9 +38,9 @@ pub type Game {
       }
   }
 
-pub fn Game.new(setup: Setup) -> Game {
-  claim result.position == setup.position
-  claim every crow: Crow { result.lead(crow) == setup.head_start.lead(crow) }
+pub fn Game.new(take setup: Setup) -> Game {
+  claim result.setup == old setup and result.position == result.setup.position
+  claim every crow: Crow { result.lead(crow) == result.setup.head_start.lead(crow) }
 
   Game { setup, position: setup.position, turns: [], long_drunk: 0, strong_drunk: 0 }
 }
@@ -82,7 +82,7 @@ pub fn Game.play(edit self, move: Move) {
 pub fn Game.replayed(self, count: Size) -> Game {
   require count <= @turns.size
 
-  var game = Game.new(@setup)
+  var game = Game.new(copy @setup)
 
   // allow(slow-guard): each move is checked against a short heap, once.
   for turn in @turns[..count] { game.play(turn.move) }

@@ -123,6 +123,10 @@ pub fn Position.tidy(edit self) {
   @give_turn(@turn)
 }
 
+pub fn Position.remove_pebble(edit self, pebble: Measure) {
+  _ = @heap.remove(@heap.find(pebble) else panic("the pebble is in the heap"))
+}
+
 // A stone that the rival couldn't lift startles it, so the same crow goes again.
 pub fn Position.is_splash(self, move: Move) -> Bool {
   @rules.has_splash and move is :drop(pebble, _) and pebble > @rules.body(@turn.rival()).lift
@@ -156,7 +160,7 @@ pub fn Position.after(self, move: Move) -> Position {
   var next = copy self
   match move {
     :drop(pebble, at) => {
-      _ = next.heap.remove(@heap.find(pebble) else panic("an allowed pebble is in the heap"))
+      next.remove_pebble(pebble)
       next.pitchers[at] = @pitchers[at].with_pebble(pebble)
     }
     :drink(at) => next.pitchers[at] = @pitchers[at].after_drink(@rules.body(@turn).beak)

@@ -176,6 +176,14 @@ pub fn Solver.solve(edit self, crow: Crow, position: Position) -> Int {
   if position.turn == crow { low } else { -low }
 }
 
+// Checks one answer, which is quicker than solving for it.
+pub fn Solver.has_worth(edit self, crow: Crow, position: Position, gain: Int) -> Bool {
+  claim result == (worth_to(crow, position) == gain)
+
+  target = if position.turn == crow { gain } else { -gain }
+  @reaches(position, target) and not @reaches(position, target + 1)
+}
+
 pub fn Solver.best_move(edit self, position: Position) -> Move {
   require not position.is_over()
   claim position.allows(result) and move_worth(position, result) == worth(position)
