@@ -18,6 +18,8 @@ pub type Command =
   | review
   | undo
   | retry(number: Int)
+  | list_handicaps
+  | take_handicap(number: Int)
   | board
   | setups
   | rules
@@ -37,6 +39,8 @@ pub fn parse(line: Str) -> Command? {
     ["review"] => :review
     ["undo"] => :undo
     ["retry", number] => :retry(try number.to_int())
+    ["handicap"] | ["handicaps"] => :list_handicaps
+    ["handicap", number] => :take_handicap(try number.to_int())
     ["setups"] => :setups
     ["rules"] => :rules
     ["help"] | ["?"] => :help

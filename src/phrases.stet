@@ -2,6 +2,7 @@
 import ./board { letter, sips }
 import ./contest { Contest, Prediction }
 import ./game { Game, Turn }
+import ./handicap { Handicap, Survey }
 import ./position { Crow, Move, Position, Refusal }
 
 pub const rules = """
@@ -25,6 +26,8 @@ pub const help = """
   review           show which moves so far gave away a sip
   retry 3          replay the game up to move 3, and try something else there
   undo             retry your last move
+  handicap         list the fair handicaps for this setup
+  handicap 2       start again with the second of them
   new              start this setup again
   new SETUP        start another, as in: new orchard
   play strong      start again as Strong. You can also play long, or both
@@ -33,6 +36,8 @@ pub const help = """
   """
 
 pub const game_is_over = "The game is over. Type new for another."
+
+pub const no_fair_handicap = "This setup is too large to solve, so I can't tell what's fair."
 
 // Returns the move as a player would type it.
 pub fn move_name(move: Move) -> Text {
@@ -93,4 +98,30 @@ pub fn status(contest: Contest) -> Text {
   } else {
     "Your move, {position.turn.title}."
   }
+}
+
+pub fn handicap_name(handicap: Handicap) -> Text {
+  match handicap {
+    :head_start(head_start) if head_start.sips == 0 => "Nobody gets a head start."
+    :head_start(head_start) =>
+      "{head_start.crow.title} gets a head start of {sips(head_start.sips)}."
+    :first_move(crow) => "{crow.title} moves first."
+    :beak(crow, rows) => "{crow.title}'s beak reaches {rows.with_noun("row", "rows")}."
+    :lift(crow, largest) => "{crow.title} lifts pebbles up to size {largest}."
+    :without_pebble(pebble) => "A pebble of size {pebble} is taken from the heap."
+    :extra_pebble(pebble) => "A pebble of size {pebble} is added to the heap."
+  }
+}
+
+pub fn handicap_list(survey: Survey) -> List<Text> {
+  if survey.offers.is_empty() { return ["This setup is fair as it is: best play is a draw."] }
+
+  var lines: List<Text> = [
+    "As set up, {outcome(survey.long_lead)} with best play. Any one of these alone makes it a draw:",
+  ]
+  for index, offer in survey.offers {
+    lines.push("  handicap {index + 1}: {handicap_name(offer.handicap)}")
+  }
+
+  lines
 }

@@ -5,12 +5,19 @@ import ./board
 import ./command { Side }
 import ./contest { Contest, Prediction }
 import ./game { Game, Setup }
+import ./handicap { Survey }
 import ./phrases
 import ./position { Crow, Move }
 import ./setups
 import ./solver { Solver }
 
-pub type Session { contest: Contest, solver: Solver, rng: random.Rng }
+pub type Session {
+  contest: Contest,
+  solver: Solver,
+  rng: random.Rng,
+  // This is kept until another setup is named, so that a player can try one handicap after another.
+  survey: Survey? = none,
+}
 
 pub fn Session.new(setup: Setup, side: Side, rng: random.Rng) -> Session {
   var solver = Solver.new()
@@ -21,7 +28,8 @@ pub fn Session.new(setup: Setup, side: Side, rng: random.Rng) -> Session {
 pub fn Session.open(edit self) -> List<Text> {
   greeting: List<Text> = [
     "Crows at the Pitchers",
-    "Type 2b to drop a pebble of size 2 in pitcher b, and b to drink from it. Or type rules or help.",
+    "Type 2b to drop a pebble of size 2 in pitcher b, and b to drink from it.",
+    "Type rules to learn the game, handicap to make it fair, or help for all the commands.",
   ]
 
   greeting + @introduce()
@@ -39,6 +47,8 @@ pub fn Session.respond(edit self, line: Str) -> List<Text>? {
     :review => advice.review(@contest.game, edit @solver)
     :undo => @undo()
     :retry(number) => @retry(number)
+    :list_handicaps => @list_handicaps()
+    :take_handicap(number) => @take_handicap(number)
     :board => @view()
     :setups => setup_list()
     :rules => [phrases.rules]
@@ -75,7 +85,29 @@ fn Session.introduce(edit self) -> List<Text> {
 fn Session.new_game(edit self, words: Str) -> List<Text> {
   if words.is_empty() { return @start(@contest.game.setup, @contest.computer) }
   setup = setups.parse(words, edit @rng) catch problem { return [problem.message()] }
+  @survey = none
   @start(setup, @contest.computer)
+}
+
+fn Session.find_handicaps(edit self) -> Survey? {
+  if @survey is none { @survey = handicap.survey(@contest.game.setup, edit @solver) }
+  @survey
+}
+
+fn Session.list_handicaps(edit self) -> List<Text> {
+  survey = @find_handicaps() else return [phrases.no_fair_handicap]
+  phrases.handicap_list(survey)
+}
+
+fn Session.take_handicap(edit self, number: Int) -> List<Text> {
+  survey = @find_handicaps() else return [phrases.no_fair_handicap]
+  if not (1 <= number <= survey.offers.size) {
+    return ["There's no handicap {number}. Type handicap for the list."]
+  }
+
+  offer = survey.offers[number - 1]
+  lines: List<Text> = ["{phrases.handicap_name(offer.handicap)} Best play is now a draw."]
+  lines + @start(offer.setup, @contest.computer)
 }
 
 fn Session.play(edit self, move: Move) -> List<Text> {

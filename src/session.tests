@@ -88,13 +88,7 @@ test "it says when it's guessing, and when it has solved the rest" {
 test "a player who follows the hints gets what the first one said" {
   var session = opened("garden", :long)
   expect session.say("hint").ends_with("Long wins by 1.")
-
-  var reply = ""
-  while session.say("hint").strip_prefix("Try ") is some(rest) {
-    reply = session.say(rest.cut('.').0)
-  }
-
-  expect reply.ends_with("Game over: Long wins by 1.\nNo move gave away a sip.")
+  expect session.follow_hints().ends_with("Game over: Long wins by 1.\nNo move gave away a sip.")
   expect session.say("moves") == phrases.game_is_over
 }
 
@@ -118,4 +112,38 @@ test "retry goes back to any move, even after the game is over" {
   expect session.say("retry {number}") == "There's no move {number} to retry."
   expect session.say("retry 2").ends_with("Strong to move.")
   expect session.contest.game == after_one
+}
+
+// Plays the hinted moves to the end of the game, and returns the last reply.
+fn Session.follow_hints(edit self) -> Text {
+  var reply = ""
+  while @say("hint").strip_prefix("Try ") is some(rest) { reply = @say(rest.cut('.').0) }
+  reply
+}
+
+test "every listed handicap is a draw when both crows play their best" {
+  var session =
+    opened(each("porch", "porch splash=no", "porch head-start=long:4"), each(:long, :strong))
+  listing = session.say("handicap")
+  count = listing.lines().size - 1
+  expect count >= 1
+  for number in 1..=count {
+    expect session.say("handicap {number}").contains("I'll get at least a draw.")
+    expect session.follow_hints().contains("Game over: it's a draw.")
+  }
+
+  expect session.say("handicap") == listing
+}
+
+test "no handicap is offered where none can be" {
+  var session = opened("porch")
+  number = each(0, 99, Int.min_value())
+  expect session.say("handicap {number}").starts_with("There's no handicap")
+
+  _ = session.say("new porch head-start=strong:1")
+  expect session.say("handicap") == "This setup is fair as it is: best play is a draw."
+
+  _ = session.say("new market")
+  expect session.say("handicap") == phrases.no_fair_handicap
+  expect session.say("handicap 1") == phrases.no_fair_handicap
 }
