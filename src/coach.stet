@@ -33,9 +33,10 @@ pub fn judge(turn: Turn, edit solver: Solver) -> Verdict {
 
   proof no_move_beats_worth(before)
 
-  // allow(slow-guard): it's one check of a move, beside a whole search.
   kept = before.sips(turn.move) + solver.solve(before.turn, before.after(turn.move))
   sips = solver.solve(before.turn, before) - kept
+
+  // allow(slow-guard): it's one check that the game isn't over, beside a whole search.
   if sips == 0 { :best } else { :gave_away(sips, solver.best_move(before)) }
 }
 

@@ -85,15 +85,18 @@ proof fn worth_is_within_water(position: Position) {
   }
 }
 
-const max_effort = 4_000_000
+const max_effort = 50_000_000
 
 // Returns whether a position is small enough to solve while a player waits. The effort is an
 // estimate that never grows during a game, so what follows a small position is small too.
 pub fn is_small(position: Position) -> Bool {
   count = position.pitchers.size
+  length = position.heap.size + count
+  if length > max_effort.isqrt() { return false }
 
-  // Either crow or neither may have drunk from each pitcher, and a longer game has more levels.
-  var effort = 3.pow(count).checked_mul(position.heap.size + 1) else return false
+  // Either crow or neither may have drunk from each pitcher. A longer game has both more water
+  // levels and larger positions.
+  var effort = 3.pow(count).checked_mul(length * length) else return false
 
   // This multiplies by the number of ways to share the pebbles among the pitchers and the heap.
   var seen = Map<Int, Int>()

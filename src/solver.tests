@@ -34,8 +34,23 @@ test "two crows that play the best moves end with the solved lead" (sample: Samp
 test "a position is large if it has many pebbles or many pitchers" {
   expect is_small(two_pitchers())
   expect not is_small(Position { ..two_pitchers(), heap: List.filled_by(12, i => i + 1) })
-  expect not is_small(Position { ..two_pitchers(), heap: List.filled(100_000, 1) })
+  expect not is_small(Position { ..two_pitchers(), heap: List.filled(each(90, 100_000), 1) })
 
   row = List.filled(26, Pitcher { width: 1, height: 1, water: 1 })
   expect not is_small(Position { ..two_pitchers(), pitchers: row, heap: [] })
+}
+
+test "taking a pebble from a small position leaves a small one" (sizes: [u8; 14], count: u8) {
+  var position = Position {
+    ..two_pitchers(),
+    heap: sizes.map(size => 1 + Int(size) % (1 + Int(count) % 9)),
+  }
+
+  var was_small = false
+  while position.heap.pop() is not none {
+    expect is_small(position) or not was_small
+    was_small = is_small(position)
+  }
+
+  expect was_small
 }
