@@ -19,3 +19,22 @@
 5. A handicap called fair produces a draw under best play.
 6. A move is blamed for exactly the sips that it gave away, and a best move is never blamed.
 7. Every game ends, and only when neither crow can move.
+
+## Other rules
+- A pebble may be dropped in a dry pitcher, which is a way to spend a turn.
+- A head start is only points. It takes no water from the pitchers.
+- "Gave away 2 sips" is counted in the final lead, so one sip that changes beaks counts as two.
+- A review follows each finished game. It skips moves made while the game was too large to solve.
+- When a player's mistake raises the computer's prediction, the computer says so at once.
+- `undo` and `retry` replay the game from its start, so they aren't moves and take no pebble out of
+  a pitcher. The computer predicts afresh for the replay.
+- A handicap is for the setup's start, and not for the position in play. It replaces any head start
+  and any earlier handicap, and lasts until another setup is named.
+- The handicaps that are tried are a head start, the other crow moving first, a beak or a lift that's
+  changed by one, and one pebble more or fewer. One that makes the setup too large isn't offered.
+- In every setup Long's beak is longer, Strong lifts more, and some crow has a move.
+- There are at most 26 pitchers, one for each letter. A width, height, pebble, beak or lift is from
+  1 to 1,000. The heap has no limit.
+- Pitchers that are over 20 rows deep or 72 columns wide in all are shown only in the table.
+- A line that's refused changes nothing. The program exits with 0 at `quit` or the end of its input,
+  2 for a bad command line, and 1 if it can't read its input. It saves nothing.

@@ -9,13 +9,20 @@ pub fn guess(position: Position) -> Move {
   claim position.allows(result)
 
   depth = affordable_depth(position)
-  position.moves().max_by(move => move_estimate(position, move, depth - 1))
+
+  // With thousands of pebbles, there isn't time to look at every move even once.
+  moves = position.moves()
+  candidates = moves.first_items(max_effort.ceil_div(copy_effort(position)))
+  candidates.max_by(move => move_estimate(position, move, depth - 1))
     else panic("a game that isn't over has a move")
 }
 
+// Trying a move copies the position.
+fn copy_effort(position: Position) -> Int { position.heap.size + position.pitchers.size }
+
 fn affordable_depth(position: Position) -> Int {
   most_moves = position.pitchers.size * (Set.of(position.heap).size + 1)
-  var depth = 1, effort = most_moves * (position.heap.size + position.pitchers.size)
+  var depth = 1, effort = most_moves * copy_effort(position)
   while depth < max_depth and effort <= max_effort / most_moves {
     depth += 1
     effort *= most_moves

@@ -3,7 +3,7 @@
 set -eu
 
 expect_text() {
-  grep -qF -- "$1" out || { echo "expected '$1', but got: $(cat out)"; exit 1; }
+  grep -qF -- "$1" out || { echo "expected '$1', but got: $(tail -n 30 out)"; exit 1; }
 }
 
 "$PROGRAM" porch < /dev/null > out
@@ -13,3 +13,19 @@ code=0
 "$PROGRAM" attic < /dev/null 2> out || code=$?
 [ "$code" = 2 ]
 expect_text 'A setup is one of'
+
+# The most and largest pitchers, with ten thousand pebbles of every size.
+pitchers=$(yes 1000x1000:500000 | head -n 26 | paste -sd, -)
+heap=$(for _ in $(seq 10); do seq 1000; done | paste -sd, -)
+printf '900z\nhint\nmoves\nhandicap\nreview\nundo\n' |
+  "$PROGRAM" "pitchers=$pitchers" "heap=$heap" beaks=500,499 lifts=900,1000 > out
+expect_text '1. Long drops 900 in z.'
+expect_text '2. Strong'
+expect_text 'My guess is'
+expect_text 'Back to move 1.'
+
+# The longest game that's solved.
+heap=$(yes 1 | head -n 253 | paste -sd, -)
+printf '1a\nhandicap\nreview\n' | "$PROGRAM" pitchers=1000x1000:997000 "heap=$heap" > out
+expect_text "I've solved this setup"
+expect_text 'handicap 1: Strong gets a head start'
