@@ -5,6 +5,7 @@ import ./position { Crow, Move, Position, most_moves_left }
 // here on, if each always picks the move that's worth most.
 pub spec fn worth(position: Position) -> Int {
   decreases (most_moves_left(position), 2, 0)
+  claim if position.is_over() { result == 0 }
 
   moves = legal_moves(position, position.pitchers.size)
   if moves.is_empty() { 0 } else { best_of(position, moves, moves.size) }
@@ -63,7 +64,6 @@ pub proof fn no_move_beats_worth(position: Position) {
 }
 
 proof fn some_move_has_worth(position: Position) {
-  claim if position.is_over() { worth(position) == 0 }
   claim if not position.is_over() {
     any move: Move {
       position.allows(move) and move_worth(position, move) == worth(position)
@@ -75,6 +75,7 @@ proof fn worth_is_within_water(position: Position) {
   decreases most_moves_left(position)
   claim -position.water() <= worth(position) <= position.water()
 
+  // The worth is that of some move, and each move's is within the water by induction.
   some_move_has_worth(position)
   prove every move: Move {
     if position.allows(move) {
