@@ -13,12 +13,16 @@ pub table Crow.rival(self) -> Crow {
   :strong => :long
 }
 
+claim every crow: Crow { crow.rival() != crow }
+
 // How many rows a crow's beak reaches down, and the largest pebble that it can lift.
 pub data Body { beak: Measure, lift: Measure }
 
 pub data Rules { long: Body, strong: Body, has_splash: Bool = true }
 
 pub fn Rules.body(self, crow: Crow) -> Body {
+  claim result == if crow == :long { @long } else { @strong }
+
   match crow {
     :long => @long
     :strong => @strong
@@ -45,6 +49,8 @@ pub fn Position.water(self) -> Int { @pitchers.sum(pitcher => pitcher.water) }
 
 // Returns why the crow can't make the move, whoever's turn it is, or none if it can.
 pub fn Position.refusal(self, crow: Crow, move: Move) -> Refusal? {
+  claim (result is none) == is_legal(self, crow, move)
+
   if move.pitcher() >= @pitchers.size { return :no_such_pitcher }
 
   body = @rules.body(crow)
@@ -62,7 +68,11 @@ pub fn Position.refusal(self, crow: Crow, move: Move) -> Refusal? {
   none
 }
 
-pub fn Position.allows(self, move: Move) -> Bool { @refusal(@turn, move) is none }
+pub fn Position.allows(self, move: Move) -> Bool {
+  claim result == is_legal(self, @turn, move)
+
+  @refusal(@turn, move) is none
+}
 
 // Lists the moves of the crow whose turn it is. Drinks come first, since they're often best.
 pub fn Position.moves(self) -> List<Move> {
@@ -107,7 +117,11 @@ pub fn Position.can_move(self, crow: Crow) -> Bool {
   false
 }
 
-pub fn Position.is_over(self) -> Bool { not @can_move(@turn) }
+pub fn Position.is_over(self) -> Bool {
+  claim result == not any move: Move { @allows(move) }
+
+  not @can_move(@turn)
+}
 
 // Gives the turn to a crow, or to its rival if it has no move.
 pub fn Position.give_turn(edit self, crow: Crow) {
@@ -119,6 +133,9 @@ pub fn Position.give_turn(edit self, crow: Crow) {
 // Readies a starting position. With the largest pebbles first, equal heaps compare as equal and
 // the solver tries the boldest drops first.
 pub fn Position.tidy(edit self) {
+  claim @rules == old @rules and @pitchers == old @pitchers and is_permutation(@heap, old @heap)
+  claim (@turn == old @turn) == @can_move(old @turn)
+
   @heap.sort_by(pebble => -pebble)
   @give_turn(@turn)
 }
@@ -145,11 +162,34 @@ pub fn Position.sips(self, move: Move) -> Volume {
 pub fn Position.after(self, move: Move) -> Position {
   require @allows(move)
 
+  claim never panics
+
+  // A move changes only the pitcher that it names.
+  claim result.rules == @rules and result.pitchers.size == @pitchers.size
+  claim every at, pitcher in @pitchers {
+    if at != move.pitcher() { result.pitchers[at] == pitcher }
+  }
+
+  // A drop takes just that one pebble from the heap, and puts it in the pitcher.
+  claim if move is :drop(pebble, at) {
+    is_permutation(result.heap + [pebble], @heap)
+      and result.pitchers[at] == Pitcher { ..@pitchers[at], stones: @pitchers[at].stones + pebble }
+  }
+
+  // A drink takes all that the crow's own beak reaches, and nothing else.
+  claim if move is :drink(at) {
+    pitcher = @pitchers[at]
+    left = pitcher.water - pitcher.reach(@rules.body(@turn).beak)
+    result.heap == @heap and result.pitchers[at] == Pitcher { ..pitcher, water: left }
+  }
+
+  // The crow that's due goes next, unless it has no move.
+  claim (result.turn == due_after(self, move)) == result.can_move(due_after(self, move))
+
   // Only drinking takes water away.
   claim result.water() == @water() - @sips(move)
 
   // No pitcher loses stone. What the pitchers gain is what the heap loses.
-  claim result.pitchers.size == @pitchers.size
   claim every at, pitcher in @pitchers { result.pitchers[at].stones >= pitcher.stones }
   claim all_stone(result) == all_stone(self)
 
@@ -168,6 +208,25 @@ pub fn Position.after(self, move: Move) -> Position {
 
   next.give_turn(if @is_splash(move) { @turn } else { @turn.rival() })
   next
+}
+
+// A crow may drop a pebble from the heap that it can lift and that fits, or drink what it reaches.
+pub spec fn is_legal(position: Position, crow: Crow, move: Move) -> Bool {
+  body = position.rules.body(crow)
+  match move {
+    :drop(pebble, at) => position.pitchers.get(at) is some(pitcher)
+      and position.heap.has(pebble)
+      and pebble <= body.lift
+      and pitcher.stones + pitcher.water + pebble <= pitcher.width * pitcher.height
+    :drink(at) => position.pitchers.get(at) is some(pitcher) and pitcher.reach(body.beak) > 0
+  }
+}
+
+// The crows take turns, except that a stone that the rival couldn't lift earns another.
+pub spec fn due_after(position: Position, move: Move) -> Crow {
+  rival = position.turn.rival()
+  is_heavy = move is :drop(pebble, _) and pebble > position.rules.body(rival).lift
+  if is_heavy and position.rules.has_splash { position.turn } else { rival }
 }
 
 pub spec fn all_stone(position: Position) -> Int {
