@@ -30,6 +30,13 @@ pub type Game {
   // No pebble appears or goes missing.
   claim all_stone(@position) == all_stone(@setup.position)
 
+  // The recorded moves lead from the setup to the position in play, one after another.
+  claim @position_after(0) == @setup.position
+  claim every index, turn in @turns { @position_after(index + 1) == turn.before.after(turn.move) }
+
+  // Each crow has drunk what its own moves took.
+  claim @long_drunk == drunk_in(@turns, :long) and @strong_drunk == drunk_in(@turns, :strong)
+
   // Pebbles never leave a pitcher.
   claim every method {
     @position.pitchers.size == old @position.pitchers.size
@@ -38,22 +45,42 @@ pub type Game {
       }
   }
 
+// The position as it was when `count` moves had been played.
+pub spec fn Game.position_after(self, count: Int) -> Position {
+  if @turns.get(count) is some(turn) { turn.before } else { @position }
+}
+
+pub spec fn drunk_in(turns: [Turn], crow: Crow) -> Int {
+  turns.sum(turn => if turn.before.turn == crow { turn.before.sips(turn.move) } else { 0 })
+}
+
 pub fn Game.new(take setup: Setup) -> Game {
   claim result.setup == old setup and result.position == result.setup.position
+  claim result.turns.is_empty()
   claim every crow: Crow { result.lead(crow) == result.setup.head_start.lead(crow) }
 
   Game { setup, position: setup.position, turns: [], long_drunk: 0, strong_drunk: 0 }
 }
 
 pub fn Game.drunk(self, crow: Crow) -> Size {
+  claim result == drunk_in(@turns, crow)
+
   match crow {
     :long => @long_drunk
     :strong => @strong_drunk
   }
 }
 
+// A crow's sips, and the head start if it's that crow's.
+pub spec fn Game.points(self, crow: Crow) -> Int {
+  head_start = @setup.head_start
+  drunk_in(@turns, crow) + if head_start.crow == crow { head_start.sips } else { 0 }
+}
+
 // Returns the crow's score, which is how far it's ahead. It's negative if the crow is behind.
 pub fn Game.lead(self, crow: Crow) -> Int {
+  claim result == @points(crow) - @points(crow.rival())
+
   @drunk(crow) - @drunk(crow.rival()) + @setup.head_start.lead(crow)
 }
 
@@ -82,9 +109,19 @@ pub fn Game.play(edit self, move: Move) {
 pub fn Game.replayed(self, count: Size) -> Game {
   require count <= @turns.size
 
+  // The setup has the head start, and the turns decide the sips, so the score is as it was too.
+  claim result.setup == @setup and result.turns == @turns[..count]
+  claim result.position == @position_after(count)
+
   var game = Game.new(copy @setup)
 
-  // allow(slow-guard): each move is checked against a short heap, once.
-  for turn in @turns[..count] { game.play(turn.move) }
+  for index, turn in @turns[..count] {
+    invariant game.setup == @setup and game.turns == @turns[..index]
+    invariant game.position == @position_after(index)
+
+    // allow(slow-guard): each move is checked against a short heap, once.
+    game.play(turn.move)
+  }
+
   game
 }

@@ -12,8 +12,12 @@ test "the lead counts both crows' sips and the head start" {
   expect game.lead(:long) == -2 and game.lead(:strong) == 2
 }
 
-test "a replay gives each earlier state of the game" (sample: Sample, picks: [u8; 12]) {
-  var game = Game.new(Setup { position: sample.position() }), states = List<Game>()
+test "a replay gives each earlier state of the game" (
+  sample: Sample,
+  head_start: HeadStart,
+  picks: [u8; 12],
+) {
+  var game = Game.new(Setup { position: sample.position(), head_start }), states = List<Game>()
   for pick in picks {
     states.push(game)
     moves = game.position.moves()

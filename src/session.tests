@@ -135,6 +135,19 @@ test "every listed handicap is a draw when both crows play their best" {
   expect session.say("handicap") == listing
 }
 
+test "a fair game is still a draw after going back" {
+  var session = opened("garden", :long)
+  _ = session.say("handicap 1")
+  start = session.contest.game
+  _ = session.say("1a")
+
+  reply = session.say(each("undo", "retry 1"))
+  expect reply.starts_with("Back to move 1.\nFrom here, I'll get at least a draw.\n")
+  expect reply.contains("Sips: Long 0, Strong 0 plus a head start of 1\n")
+  expect session.contest.game == start
+  expect session.follow_hints().contains("Game over: it's a draw.")
+}
+
 test "no handicap is offered where none can be" {
   var session = opened("porch")
   number = each(0, 99, Int.min_value())
