@@ -135,6 +135,81 @@ test "every listed handicap is a draw when both crows play their best" {
   expect session.say("handicap") == listing
 }
 
+// Expects just these handicaps, each as its sentence and the setup words that mean the same.
+fn expect_handicaps(words: Str, outcome: Str, offers: [(Str, Str)]) {
+  var session = opened(words)
+  listing = session.say("handicap").lines().map(line => copy line)
+  expect listing[0]
+    == "As set up, {outcome} with best play. Any one of these alone makes it a draw:"
+  expect listing.size == offers.size + 1
+  for index, (sentence, change) in offers {
+    expect listing[index + 1] == "  handicap {index + 1}: {sentence}"
+    expect session.say("handicap {index + 1}").starts_with("{sentence} Best play is now a draw.\n")
+    expect session.contest.game == Game.new(setup_of("{words} {change}"))
+  }
+
+  expect session.say("handicap {offers.size + 1}").starts_with("There's no handicap")
+}
+
+test "the handicap that's played is the one that was chosen" {
+  expect_handicaps("garden", "Long wins by 1", [
+    ("Strong gets a head start of 1 sip.", "head-start=strong:1"),
+    ("Strong moves first.", "first=strong"),
+    ("A pebble of size 1 is taken from the heap.", "heap=2,2,2,3,4,5"),
+    ("A pebble of size 3 is taken from the heap.", "heap=1,2,2,2,4,5"),
+  ])
+}
+
+test "either crow's beak or lift can go up or down, and the sentence says whose" {
+  expect_handicaps("pitchers=2x5:1,1x4:1 heap=2,4,5 beaks=4,2 lifts=2,4", "Long wins by 2", [
+    ("Strong gets a head start of 2 sips.", "head-start=strong:2"),
+    ("Long's beak reaches 3 rows.", "beaks=3,2"),
+    ("Long lifts pebbles up to size 1.", "lifts=1,4"),
+    ("Strong's beak reaches 3 rows.", "beaks=4,3"),
+    ("Strong lifts pebbles up to size 5.", "lifts=2,5"),
+    ("A pebble of size 4 is added to the heap.", "heap=2,4,4,5"),
+  ])
+
+  expect_handicaps("pitchers=1x6:1,1x5:1 heap=1,3,4 beaks=4,2 lifts=2,4", "Strong wins by 2", [
+    ("Long gets a head start of 2 sips.", "head-start=long:2"),
+    ("Long's beak reaches 5 rows.", "beaks=5,2"),
+    ("Long lifts pebbles up to size 3.", "lifts=3,4"),
+    ("Strong's beak reaches 1 row.", "beaks=4,1"),
+    ("A pebble of size 3 is taken from the heap.", "heap=1,4"),
+  ])
+
+  expect_handicaps("pitchers=1x6:1,2x5:1 heap=1,1,4 beaks=4,2 lifts=2,4", "Strong wins by 1", [
+    ("Long gets a head start of 1 sip.", "head-start=long:1"),
+    ("Long's beak reaches 5 rows.", "beaks=5,2"),
+    ("Strong lifts pebbles up to size 3.", "lifts=2,3"),
+    ("A pebble of size 1 is added to the heap.", "heap=1,1,1,4"),
+    ("A pebble of size 4 is taken from the heap.", "heap=1,1"),
+  ])
+}
+
+test "a handicap replaces the setup's own head start" {
+  expect_handicaps("porch head-start=strong:4", "Strong wins by 3", [
+    ("Strong gets a head start of 1 sip.", "head-start=strong:1"),
+    ("A pebble of size 5 is added to the heap.", "heap=1,1,2,3,5,5 head-start=long:0"),
+  ])
+
+  expect_handicaps("garden first=strong head-start=long:2", "Long wins by 2", [
+    ("Nobody gets a head start.", "head-start=long:0"),
+  ])
+}
+
+test "a handicap lasts until another setup is named" {
+  var session = opened("porch", :long)
+  _ = session.say("handicap 2")
+  fair = session.contest.game.setup
+  _ = session.say("1a")
+  _ = session.say(each("new", "play strong", "play both", "new attic", "handicap", "handicap 3"))
+  expect session.contest.game.setup == fair
+
+  _ = session.say("new porch")
+  expect session.contest.game.setup == setup_of("porch")
+}
+
 test "a fair game is still a draw after going back" {
   var session = opened("garden", :long)
   _ = session.say("handicap 1")
