@@ -2,7 +2,7 @@
 import ./contest { final_lead }
 import ./game { Game, HeadStart, Setup }
 import ./pitcher { Measure }
-import ./position { Crow, Position }
+import ./position { Body, Crow, Position }
 import ./setups
 import ./solver { Solver, is_small, worth_to }
 
@@ -23,8 +23,60 @@ pub type Offer { pub readonly handicap: Handicap, pub readonly setup: Setup }
   // A handicap called fair produces a draw under best play.
   claim long_lead(@setup) == 0
 
+  // The computer can solve it, so it will hold a player to that draw.
+  claim is_small(@setup.position)
+
 pub proof fn an_offered_game_is_a_draw(offer: Offer, crow: Crow) {
   claim final_lead(Game.new(offer.setup), crow) == 0
+}
+
+// Whether `setup` starts from `position` with the handicap's change, and with no other. As in any
+// setup, the order of the heap doesn't count, and a crow that has no move doesn't begin.
+pub spec fn is_applied(position: Position, handicap: Handicap, setup: Setup) -> Bool {
+  changed = setup.position
+  first = if handicap is :first_move(crow) { crow } else { position.turn }
+  has_heap = match handicap {
+    :without_pebble(pebble) => is_permutation(changed.heap + [pebble], position.heap)
+    :extra_pebble(pebble) => is_permutation(changed.heap, position.heap + [pebble])
+    else => is_permutation(changed.heap, position.heap)
+  }
+
+  has_head_start = if handicap is :head_start(given) {
+    setup.head_start == given
+  } else {
+    setup.head_start.sips == 0
+  }
+
+  has_heap
+    and has_head_start
+    and changed.pitchers == position.pitchers
+    and (changed.turn == first or not changed.can_move(first))
+    and changed.rules.has_splash == position.rules.has_splash
+    and changed.rules.long == body_with(handicap, :long, position.rules.long)
+    and changed.rules.strong == body_with(handicap, :strong, position.rules.strong)
+}
+
+spec fn body_with(handicap: Handicap, crow: Crow, body: Body) -> Body {
+  match handicap {
+    :beak(whose, rows) if whose == crow => Body { ..body, beak: rows }
+    :lift(whose, largest) if whose == crow => Body { ..body, lift: largest }
+    else => body
+  }
+}
+
+// The handicaps that are tried, besides a head start.
+pub spec fn is_tried(position: Position, handicap: Handicap) -> Bool {
+  match handicap {
+    :head_start(_) => false
+    :first_move(crow) => crow != position.turn
+    :beak(crow, rows) => (rows - position.rules.body(crow).beak).abs() == 1
+    :lift(crow, largest) => (largest - position.rules.body(crow).lift).abs() == 1
+    :without_pebble(pebble) | :extra_pebble(pebble) => position.heap.has(pebble)
+  }
+}
+
+pub spec fn can_be_offered(setup: Setup) -> Bool {
+  setups.is_playable(setup.position) and is_small(setup.position) and long_lead(setup) == 0
 }
 
 // How a setup ends under best play, and the ways to even it up.
@@ -35,6 +87,29 @@ pub fn survey(setup: Setup, edit solver: Solver) -> Survey? {
   claim (result is not none) == is_small(setup.position)
   claim if result is some(found) {
     found.long_lead == long_lead(setup) and found.offers.is_empty() == (long_lead(setup) == 0)
+  }
+
+  // Each offer's setup is the one that its handicap describes.
+  claim if result is some(found) {
+    every offer in found.offers { is_applied(setup.position, offer.handicap, offer.setup) }
+  }
+
+  // No handicap makes a draw by leaving nothing to play.
+  claim if result is some(found)
+      and setups.is_playable(setup.position)
+      and not setup.position.is_over() {
+    every offer in found.offers {
+      setups.is_playable(offer.setup.position) and not offer.setup.position.is_over()
+    }
+  }
+
+  // No fair handicap is left out, unless it's only the head start that makes the setup unfair.
+  claim if result is some(found) and found.long_lead != 0 and worth_to(:long, setup.position) != 0 {
+    every handicap: Handicap {
+      if is_tried(setup.position, handicap) and can_be_offered(apply(setup.position, handicap)) {
+        any offer in found.offers { offer.handicap == handicap }
+      }
+    }
   }
 
   position = setup.position
@@ -57,16 +132,48 @@ pub fn survey(setup: Setup, edit solver: Solver) -> Survey? {
 
 // Lists the smallest changes of each kind, whether or not they help.
 fn candidates(position: Position) -> List<Handicap> {
+  claim every handicap: Handicap { result.has(handicap) == is_tried(position, handicap) }
+
   var handicaps: List<Handicap> = [:first_move(position.turn.rival())]
-  for crow in Crow.all {
-    body = position.rules.body(crow)
-    for step in [1, -1] {
-      if Measure.of(body.beak + step) is some(rows) { handicaps.push(:beak(crow, rows)) }
-      if Measure.of(body.lift + step) is some(largest) { handicaps.push(:lift(crow, largest)) }
-    }
+  handicaps += body_changes(position, :long) + body_changes(position, :strong)
+  handicaps + heap_changes(position)
+}
+
+fn body_changes(position: Position, crow: Crow) -> List<Handicap> {
+  claim every handicap: Handicap {
+    result.has(handicap)
+      == (handicap is :beak(whose, _) | :lift(whose, _)
+        and whose == crow
+        and is_tried(position, handicap))
   }
 
-  for pebble in Set.of(position.heap.sorted()) {
+  body = position.rules.body(crow)
+  var handicaps = List<Handicap>()
+  for step in [1, -1] {
+    if Measure.of(body.beak + step) is some(rows) { handicaps.push(:beak(crow, rows)) }
+    if Measure.of(body.lift + step) is some(largest) { handicaps.push(:lift(crow, largest)) }
+  }
+
+  handicaps
+}
+
+fn heap_changes(position: Position) -> List<Handicap> {
+  claim every handicap: Handicap {
+    result.has(handicap)
+      == (handicap is :without_pebble(_) | :extra_pebble(_) and is_tried(position, handicap))
+  }
+
+  sizes = Set.of(position.heap.sorted())
+  prove every pebble: Measure { sizes.has(pebble) == position.heap.has(pebble) }
+  var handicaps = List<Handicap>()
+  for pebble in sizes {
+    invariant every handicap: Handicap {
+      handicaps.has(handicap)
+        == (handicap is :without_pebble(size) | :extra_pebble(size)
+          and sizes.has(size)
+          and not _rest.has(size))
+    }
+
     handicaps.push(:without_pebble(pebble))
     handicaps.push(:extra_pebble(pebble))
   }
@@ -75,6 +182,11 @@ fn candidates(position: Position) -> List<Handicap> {
 }
 
 fn offer_if_fair(position: Position, handicap: Handicap) -> Offer? {
+  claim (result is not none) == can_be_offered(apply(position, handicap))
+  claim if result is some(offer) {
+    offer.handicap == handicap and offer.setup == apply(position, handicap)
+  }
+
   setup = apply(position, handicap)
   if setups.flaw(setup.position) is not none or not is_small(setup.position) { return none }
 
@@ -85,6 +197,9 @@ fn offer_if_fair(position: Position, handicap: Handicap) -> Offer? {
 }
 
 fn apply(position: Position, handicap: Handicap) -> Setup {
+  claim is_applied(position, handicap, result)
+  claim if setups.is_playable(result.position) { not result.position.is_over() }
+
   var setup = Setup { position }
   edit changed = setup.position
   match handicap {

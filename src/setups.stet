@@ -49,8 +49,17 @@ pub fn Problem.message(self) -> Text {
   }
 }
 
+// Long's beak is longer, Strong lifts more, and some crow has a move.
+pub spec fn is_playable(position: Position) -> Bool {
+  position.rules.long.beak > position.rules.strong.beak
+    and position.rules.strong.lift > position.rules.long.lift
+    and any crow: Crow { position.can_move(crow) }
+}
+
 // Returns why a game can't begin from a position, or none if it can.
 pub fn flaw(position: Position) -> Problem? {
+  claim (result is none) == is_playable(position)
+
   rules = position.rules
   if rules.long.beak <= rules.strong.beak { return :beak_not_longer }
   if rules.strong.lift <= rules.long.lift { return :lift_not_greater }
@@ -60,6 +69,10 @@ pub fn flaw(position: Position) -> Problem? {
 
 // Reads a setup's name, which is garden if it's left out, and then any changes to it.
 pub fn parse(text: Str, edit rng: random.Rng) -> Setup {
+  claim if succeeds {
+    is_playable(result.position) and not result.position.is_over()
+  }
+
   var setup = Setup {
     position: Position { rules: usual_rules, pitchers: [], heap: [], turn: :long },
   }
