@@ -1,5 +1,8 @@
 // Works out exactly what a position is worth when both crows play their best.
-import ./position { Crow, Move, Position, most_moves_left }
+part proofs/effort
+
+import ./pitcher { Measure, max_measure }
+import ./position { Crow, Move, Position, max_pitchers, most_moves_left }
 
 // The definition of best play: how many more sips than its rival the crow to move will drink from
 // here on, if each always picks the move that's worth most.
@@ -88,11 +91,18 @@ proof fn worth_is_within_water(position: Position) {
 
 const max_effort = 50_000_000
 
-// Returns whether a position is small enough to solve while a player waits. The effort is an
-// estimate that never grows during a game, so what follows a small position is small too.
+// Returns whether a position is small enough to solve while a player waits.
 pub fn is_small(position: Position) -> Bool {
+  claim result == (effort_of(position) <= max_effort)
+  claim never panics
+  claim terminates
+
   count = position.pitchers.size
   length = position.heap.size + count
+  spec base = 3.power(count) * (length * length)
+  proof power_grows_with_exponent(3, 0, count)
+  proof power_grows_with_exponent(3, count, max_pitchers)
+  prove effort_of(position) >= base >= length * length
   if length > max_effort.isqrt() { return false }
 
   // Either crow or neither may have drunk from each pitcher. A longer game has both more water
@@ -101,14 +111,36 @@ pub fn is_small(position: Position) -> Bool {
 
   // This multiplies by the number of ways to share the pebbles among the pitchers and the heap.
   var seen = Map<Int, Int>()
-  for pebble in position.heap {
+  for index, pebble in position.heap {
+    invariant effort == base * shares(position.heap[..index], count, max_measure)
+    invariant seen.size <= index
+    invariant every size: Measure {
+      (seen.get(size) else 0) == position.heap[..index].count_of(size)
+    }
+
+    prove effort <= effort_of(position) by {
+      fewer_pebbles_have_fewer_shares(position.heap[..index], position.heap, count, max_measure)
+    }
+
     if effort > max_effort { return false }
     edit copies = seen.get_or_insert(pebble, 0)
     copies += 1
+    prove 1 <= copies <= length
+    proof division_is_exact(base, position.heap, index, count, effort, copies)
     effort = effort * (copies + count) / copies
   }
 
   effort <= max_effort
+}
+
+// What follows a small position is small too, so the moves that can't be judged all come first.
+pub proof fn small_stays_small(position: Position, move: Move) {
+  require position.allows(move) and is_small(position)
+  claim is_small(position.after(move))
+
+  next = position.after(move)
+  prove every size in 1..=max_measure { next.heap.count_of(size) <= position.heap.count_of(size) }
+  fewer_pebbles_take_less_effort(next, position)
 }
 
 data Bounds { low: Int, high: Int }
