@@ -1,6 +1,6 @@
 // Puts the coach's verdicts into words.
 import ./board
-import ./coach { judge }
+import ./coach { Mistake, judge }
 import ./game { Game, Turn }
 import ./guess { guess }
 import ./phrases { move_name, outcome }
@@ -10,18 +10,9 @@ import ./solver { Solver, is_small }
 pub fn review(game: Game, edit solver: Solver) -> List<Text> {
   if game.turns.is_empty() { return ["There are no moves to review yet."] }
 
-  var mistakes = List<Text>(), unjudged = 0
-  for index, turn in game.turns {
-    match judge(turn, edit solver) {
-      :too_large => unjudged += 1
-      :best => {}
-      :gave_away(sips, better) => {
-        played = "Move {index + 1} ({turn.before.turn.title}, {move_name(turn.move)})"
-        mistakes.push("{played} gave away {board.sips(sips)}. Best was {move_name(better)}.")
-      }
-    }
-  }
-
+  found = coach.review(game, edit solver)
+  unjudged = found.unjudged
+  var mistakes = found.mistakes.map(mistake => blame(game, mistake))
   if unjudged == 0 {
     return if mistakes.is_empty() { ["No move gave away a sip."] } else { mistakes }
   }
@@ -32,6 +23,12 @@ pub fn review(game: Game, edit solver: Solver) -> List<Text> {
   }
 
   caveat + mistakes
+}
+
+fn blame(game: Game, mistake: Mistake) -> Text {
+  turn = game.turns[mistake.index]
+  played = "Move {mistake.index + 1} ({turn.before.turn.title}, {move_name(turn.move)})"
+  "{played} gave away {board.sips(mistake.sips)}. Best was {move_name(mistake.better)}."
 }
 
 pub fn hint(game: Game, edit solver: Solver) -> Text {

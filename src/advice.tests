@@ -40,3 +40,20 @@ test "a review says which moves it couldn't judge" {
   game.play(:drop(1, 0))
   expect review(game, edit solver) == ["Up to move 1, the game was too large to judge."]
 }
+
+test "a review judges the moves after a large game has become small" {
+  setup = setup_of("pitchers=1x6:3,1x6:3,2x5:4,2x6:3,2x4:1,3x4:2 heap=1,2,3,4,5")
+  caveat = "Up to move 2, the game was too large to judge."
+  var solver = Solver.new(), game = Game.new(setup)
+  game.play(:drop(1, 0))
+  game.play(:drop(2, 1))
+  expect review(game, edit solver) == [caveat]
+
+  game.play(:drink(1))
+  expect review(game, edit solver) == [caveat, "No later move gave away a sip."]
+
+  game = game.replayed(2)
+  game.play(:drop(3, 3))
+  expect review(game, edit solver)
+    == [caveat, "Move 3 (Long, drop 3 d) gave away 2 sips. Best was drink a."]
+}

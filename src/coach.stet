@@ -2,7 +2,9 @@
 import ./contest { final_lead }
 import ./game { Game, Turn }
 import ./position { Move }
-import ./solver { Solver, is_small, move_worth, no_move_beats_worth, worth }
+import ./solver {
+  Solver, is_small, is_within_effort, move_worth, no_move_beats_worth, small_stays_small, worth,
+}
 
 pub type Verdict = too_large | best | gave_away(sips: Int, better: Move)
 
@@ -10,7 +12,7 @@ pub type Verdict = too_large | best | gave_away(sips: Int, better: Move)
 pub spec fn cost(turn: Turn) -> Int { worth(turn.before) - move_worth(turn.before, turn.move) }
 
 pub fn judge(turn: Turn, edit solver: Solver) -> Verdict {
-  claim (result is :too_large) == not is_small(turn.before)
+  claim (result is :too_large) == not is_within_effort(turn.before)
   claim if result is :best { cost(turn) == 0 }
   claim if result is :gave_away(sips, better) {
     sips == cost(turn)
@@ -38,6 +40,62 @@ pub fn judge(turn: Turn, edit solver: Solver) -> Verdict {
 
   // allow(slow-guard): it's one check that the game isn't over, beside a whole search.
   if sips == 0 { :best } else { :gave_away(sips, solver.best_move(before)) }
+}
+
+// `index` is the move's place among the game's turns.
+pub data Mistake { index: Size, sips: Int, better: Move }
+
+// The first `unjudged` moves were made in positions that were too large to solve.
+pub data Review { unjudged: Size, mistakes: List<Mistake> }
+
+pub spec fn is_mistake(turns: [Turn], mistake: Mistake) -> Bool {
+  turns.get(mistake.index) is some(turn)
+    and mistake.sips == cost(turn)
+    and mistake.sips > 0
+    and turn.before.allows(mistake.better)
+    and move_worth(turn.before, mistake.better) == worth(turn.before)
+}
+
+pub fn review(game: Game, edit solver: Solver) -> Review {
+  claim result.unjudged <= game.turns.size
+  claim every index, turn in game.turns {
+    is_within_effort(turn.before) == (index >= result.unjudged)
+  }
+
+  // Each move that's blamed deserves it, and no later move that gave something away is missed.
+  claim every mistake in result.mistakes {
+    mistake.index >= result.unjudged and is_mistake(game.turns, mistake)
+  }
+
+  claim every index in result.unjudged..game.turns.size {
+    cost(game.turns[index]) == 0 or any mistake in result.mistakes { mistake.index == index }
+  }
+
+  var mistakes = List<Mistake>(), unjudged = 0
+  for index, turn in game.turns {
+    invariant 0 <= unjudged <= index
+    invariant every at in 0..index { is_within_effort(game.turns[at].before) == (at >= unjudged) }
+    invariant unjudged == index or is_within_effort(game.position_after(index))
+    invariant every mistake in mistakes {
+      unjudged <= mistake.index < index and is_mistake(game.turns, mistake)
+    }
+
+    invariant every at in unjudged..index {
+      cost(game.turns[at]) == 0 or any mistake in mistakes { mistake.index == at }
+    }
+
+    prove if is_within_effort(turn.before) { is_within_effort(game.position_after(index + 1)) } by {
+      small_stays_small(turn.before, turn.move)
+    }
+
+    match judge(turn, edit solver) {
+      :too_large => unjudged += 1
+      :best => {}
+      :gave_away(sips, better) => mistakes.push(Mistake { index, sips, better })
+    }
+  }
+
+  Review { unjudged, mistakes }
 }
 
 // What a move is blamed for is just what it does to the result of the game.

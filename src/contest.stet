@@ -2,7 +2,7 @@
 import ./game { Game }
 import ./guess
 import ./position { Crow, Move }
-import ./solver { Solver, is_small, no_move_beats_worth, worth_to }
+import ./solver { Solver, is_small, is_within_effort, no_move_beats_worth, worth_to }
 
 // The least lead that the computer's crow will end with. A negative one is a loss by at most that.
 pub data Prediction { crow: Crow, lead: Int }
@@ -36,7 +36,9 @@ pub spec fn final_lead(game: Game, crow: Crow) -> Int {
 
 pub fn Contest.new(take game: Game, computer: Crow?, edit solver: Solver) -> Contest {
   claim result.game == old game and result.computer == computer
-  claim if computer is not none and is_small(result.game.position) { result.prediction is not none }
+  claim if computer is not none and is_within_effort(result.game.position) {
+    result.prediction is not none
+  }
 
   prediction = predict(game, computer, false, edit solver)
   Contest { game, computer, prediction }

@@ -4,7 +4,7 @@ import ./game { Game, HeadStart, Setup }
 import ./pitcher { Measure }
 import ./position { Body, Crow, Position }
 import ./setups
-import ./solver { Solver, is_small, worth_to }
+import ./solver { Solver, is_small, is_within_effort, worth_to }
 
 pub type Handicap =
   | head_start(HeadStart)
@@ -24,7 +24,7 @@ pub type Offer { pub readonly handicap: Handicap, pub readonly setup: Setup }
   claim long_lead(@setup) == 0
 
   // The computer can solve it, so it will hold a player to that draw.
-  claim is_small(@setup.position)
+  claim is_within_effort(@setup.position)
 
 pub proof fn an_offered_game_is_a_draw(offer: Offer, crow: Crow) {
   claim final_lead(Game.new(offer.setup), crow) == 0
@@ -76,7 +76,7 @@ pub spec fn is_tried(position: Position, handicap: Handicap) -> Bool {
 }
 
 pub spec fn can_be_offered(setup: Setup) -> Bool {
-  setups.is_playable(setup.position) and is_small(setup.position) and long_lead(setup) == 0
+  setups.is_playable(setup.position) and is_within_effort(setup.position) and long_lead(setup) == 0
 }
 
 // How a setup ends under best play, and the ways to even it up.
@@ -84,7 +84,7 @@ pub data Survey { long_lead: Int, offers: List<Offer> }
 
 // Each handicap replaces any head start that the setup has.
 pub fn survey(setup: Setup, edit solver: Solver) -> Survey? {
-  claim (result is not none) == is_small(setup.position)
+  claim (result is not none) == is_within_effort(setup.position)
   claim if result is some(found) {
     found.long_lead == long_lead(setup) and found.offers.is_empty() == (long_lead(setup) == 0)
   }
@@ -182,6 +182,7 @@ fn heap_changes(position: Position) -> List<Handicap> {
 }
 
 fn offer_if_fair(position: Position, handicap: Handicap) -> Offer? {
+  proved require is_tried(position, handicap)
   claim (result is not none) == can_be_offered(apply(position, handicap))
   claim if result is some(offer) {
     offer.handicap == handicap and offer.setup == apply(position, handicap)
@@ -197,6 +198,7 @@ fn offer_if_fair(position: Position, handicap: Handicap) -> Offer? {
 }
 
 fn apply(position: Position, handicap: Handicap) -> Setup {
+  proved require if handicap is :without_pebble(pebble) { position.heap.has(pebble) }
   claim is_applied(position, handicap, result)
   claim if setups.is_playable(result.position) { not result.position.is_over() }
 

@@ -141,6 +141,8 @@ pub fn Position.tidy(edit self) {
 }
 
 pub fn Position.remove_pebble(edit self, pebble: Measure) {
+  proved require @heap.has(pebble)
+
   _ = @heap.remove(@heap.find(pebble) else panic("the pebble is in the heap"))
 }
 

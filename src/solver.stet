@@ -91,9 +91,12 @@ proof fn worth_is_within_water(position: Position) {
 
 const max_effort = 50_000_000
 
+// What claims say for `is_small`, since they can't tell that code which fills a Map returns.
+pub spec fn is_within_effort(position: Position) -> Bool { effort_of(position) <= max_effort }
+
 // Returns whether a position is small enough to solve while a player waits.
 pub fn is_small(position: Position) -> Bool {
-  claim result == (effort_of(position) <= max_effort)
+  claim result == is_within_effort(position)
   claim never panics
   claim terminates
 
@@ -113,7 +116,6 @@ pub fn is_small(position: Position) -> Bool {
   var seen = Map<Int, Int>()
   for index, pebble in position.heap {
     invariant effort == base * shares(position.heap[..index], count, max_measure)
-    invariant seen.size <= index
     invariant every size: Measure {
       (seen.get(size) else 0) == position.heap[..index].count_of(size)
     }
@@ -135,8 +137,8 @@ pub fn is_small(position: Position) -> Bool {
 
 // What follows a small position is small too, so the moves that can't be judged all come first.
 pub proof fn small_stays_small(position: Position, move: Move) {
-  require position.allows(move) and is_small(position)
-  claim is_small(position.after(move))
+  require position.allows(move) and is_within_effort(position)
+  claim is_within_effort(position.after(move))
 
   next = position.after(move)
   prove every size in 1..=max_measure { next.heap.count_of(size) <= position.heap.count_of(size) }
