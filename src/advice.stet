@@ -34,12 +34,10 @@ fn blame(game: Game, mistake: Mistake) -> Text {
 pub fn hint(game: Game, edit solver: Solver) -> Text {
   position = game.position
   if position.is_over() { return phrases.game_is_over }
-  if not is_small(position) {
-    return "This is too large to solve. My guess is {move_name(guess(position))}."
-  }
 
-  lead = game.lead(:long) + solver.solve(:long, position)
-  "Try {move_name(solver.best_move(position))}. With best play, {outcome(lead)}."
+  given = coach.hint(game, edit solver)
+    else return "This is too large to solve. My guess is {move_name(guess(position))}."
+  "Try {move_name(given.move)}. With best play, {outcome(given.long_lead)}."
 }
 
 // Lists every move that could be played now, with what it would give away.

@@ -1,4 +1,7 @@
-import ./samples { setup_of }
+import ./game { HeadStart, Setup }
+import ./model
+import ./position { Move }
+import ./samples { Sample, setup_of }
 
 const one_pebble = "pitchers=1x6:3,2x5:4 heap=2"
 
@@ -10,6 +13,31 @@ test "a hint gives a best move and the result that it leads to" {
     .ends_with("Strong wins by 1.")
   expect hint(Game.new(setup_of("market")), edit solver)
     .starts_with("This is too large to solve. My guess is drop")
+}
+
+test "a hint's result counts the sips that have been drunk" {
+  var solver = Solver.new(), game = Game.new(setup_of("pitchers=2x5:4 heap=1,4"))
+  for move in [Move.drop(1, 0), :drop(4, 0), :drink(0)] { game.play(move) }
+  expect hint(game, edit solver) == "Try drink a. With best play, Strong wins by 2."
+}
+
+test "every hint in a game gives the plain model's result" (
+  sample: Sample,
+  head_start: HeadStart,
+  picks: [u8; 12],
+) {
+  var solver = Solver.new(), game = Game.new(Setup { position: sample.position(), head_start })
+  var lead = if head_start.crow == :long { head_start.sips } else { -head_start.sips }
+  for pick in picks {
+    before = copy game.position
+    moves = before.moves()
+    if moves.is_empty() { break }
+    expect hint(game, edit solver).ends_with(", {outcome(lead + model.long_gain(before))}.")
+
+    game.play(moves[Int(pick) % moves.size])
+    sips = before.water() - game.position.water()
+    lead += if before.turn == :long { sips } else { -sips }
+  }
 }
 
 test "each choice is listed with its cost" {

@@ -42,6 +42,25 @@ pub fn judge(turn: Turn, edit solver: Solver) -> Verdict {
   if sips == 0 { :best } else { :gave_away(sips, solver.best_move(before)) }
 }
 
+// A best move, and Long's lead at the end of the game if all that's played from here is best.
+pub data Hint { move: Move, long_lead: Int }
+
+// Returns none if the position is too large to solve.
+pub fn hint(game: Game, edit solver: Solver) -> Hint? {
+  require not game.position.is_over()
+  claim (result is not none) == is_within_effort(game.position)
+  claim if result is some(given) {
+    given.long_lead == final_lead(game, :long)
+      and game.position.allows(given.move)
+      and move_worth(game.position, given.move) == worth(game.position)
+  }
+
+  if not is_small(game.position) { return none }
+
+  long_lead = game.lead(:long) + solver.solve(:long, game.position)
+  Hint { move: solver.best_move(game.position), long_lead }
+}
+
 // `index` is the move's place among the game's turns.
 pub data Mistake { index: Size, sips: Int, better: Move }
 
