@@ -1,5 +1,5 @@
 // A game in which the computer may play one crow, and the score that it has promised.
-import ./game { Game }
+import ./game { Game, Turn }
 import ./guess
 import ./position { Crow, Move }
 import ./solver { Solver, is_small, is_within_effort, no_move_beats_worth, worth_to }
@@ -22,6 +22,14 @@ pub type Contest {
     if old @prediction is some(earlier) {
       @prediction is some(later) and later.crow == earlier.crow and later.lead >= earlier.lead
     }
+  }
+
+  // The computer predicts as soon as the game is small enough.
+  claim if @computer is not none and is_within_effort(@game.position) { @prediction is not none }
+
+  // A move changes neither the setup nor the sides.
+  claim every method {
+    @game.setup == old @game.setup and @computer == old @computer
   }
 
   // It's the score that best play would give, so it's never a timid one.
@@ -56,6 +64,7 @@ pub fn Contest.is_computers_turn(self) -> Bool {
 
 pub fn Contest.play_for_player(edit self, move: Move, edit solver: Solver) {
   require @game.position.allows(move) and not @is_computers_turn()
+  claim @game.turns == old @game.turns + [Turn { before: old @game.position, move }]
 
   proof no_move_beats_worth(@game.position)
   @game.play(move)
@@ -64,6 +73,7 @@ pub fn Contest.play_for_player(edit self, move: Move, edit solver: Solver) {
 
 pub fn Contest.play_for_computer(edit self, edit solver: Solver) {
   require @is_computers_turn()
+  claim @game.turns.size == old @game.turns.size + 1 and (old @game.turns).is_prefix_of(@game.turns)
 
   move = if @prediction is none {
     guess.guess(@game.position)

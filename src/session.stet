@@ -37,6 +37,13 @@ pub fn Session.open(edit self) -> List<Text> {
 
 // Returns none if the player is leaving.
 pub fn Session.respond(edit self, line: Str) -> List<Text>? {
+  // Only a new setup or a handicap changes the setup, so a fair game stays fair.
+  claim if command.parse(line) returns typed {
+    if typed is not some(:new_game(_) | :take_handicap(_)) {
+      @contest.game.setup == old @contest.game.setup
+    }
+  }
+
   parsed = command.parse(line) else return ["I don't understand that. Type help for the commands."]
   match parsed {
     :move(move) => @play(move)
@@ -60,6 +67,8 @@ pub fn Session.respond(edit self, line: Str) -> List<Text>? {
 fn Session.view(self) -> List<Text> { board.draw(@contest.game) + [phrases.status(@contest)] }
 
 fn Session.start(edit self, setup: Setup, computer: Crow?) -> List<Text> {
+  claim @contest.game.setup == setup and @contest.computer == computer and @survey == old @survey
+
   // What the solver knows about another setup would only take up memory.
   if setup.position != @contest.game.setup.position { @solver = Solver.new() }
 
@@ -68,6 +77,8 @@ fn Session.start(edit self, setup: Setup, computer: Crow?) -> List<Text> {
 }
 
 fn Session.introduce(edit self) -> List<Text> {
+  claim goes_on_from(old @contest, @contest) and @survey == old @survey
+
   var lines: List<Text> = ["", "New game: {setups.describe(@contest.game.setup)}"]
   if @contest.computer is some(crow) {
     outlook = if @contest.prediction is some(prediction) {
@@ -100,6 +111,14 @@ fn Session.list_handicaps(edit self) -> List<Text> {
 }
 
 fn Session.take_handicap(edit self, number: Int) -> List<Text> {
+  // The game that starts is the one with that number in the list, and so it's a draw.
+  claim if old @survey is not none { @survey == old @survey }
+  claim if @survey is some(listed) and listed.offers.get(number - 1) is some(chosen) {
+    @contest.game.setup == chosen.setup and handicap.long_lead(@contest.game.setup) == 0
+  } else {
+    @contest == old @contest
+  }
+
   survey = @find_handicaps() else return [phrases.no_fair_handicap]
   if not (1 <= number <= survey.offers.size) {
     return ["There's no handicap {number}. Type handicap for the list."]
@@ -111,6 +130,14 @@ fn Session.take_handicap(edit self, number: Int) -> List<Text> {
 }
 
 fn Session.play(edit self, move: Move) -> List<Text> {
+  spec before = old @contest.game
+  claim goes_on_from(old @contest, @contest)
+  claim if before.position.allows(move) {
+    @contest.game.turns.get(before.turns.size)?.move == move
+  } else {
+    @contest == old @contest
+  }
+
   position = @contest.game.position
   if position.is_over() { return [phrases.game_is_over] }
   if position.refusal(position.turn, move) is some(reason) {
@@ -134,6 +161,19 @@ fn Session.undo(edit self) -> List<Text> {
 
 // The replay is a game of its own, so the computer predicts afresh.
 fn Session.retry(edit self, number: Int) -> List<Text> {
+  spec before = old @contest.game
+  claim @contest.game.setup == before.setup and @contest.computer == old @contest.computer
+  claim if 1 <= number <= before.turns.size {
+    kept = before.turns[..number - 1]
+    turn = before.turns[number - 1].before.turn
+
+    // If that move was the computer's, it plays again at once.
+    kept.is_prefix_of(@contest.game.turns)
+      and (@contest.computer == turn or @contest.game.turns == kept)
+  } else {
+    @contest == old @contest
+  }
+
   if not (1 <= number <= @contest.game.turns.size) { return ["There's no move {number} to retry."] }
 
   @contest = Contest.new(@contest.game.replayed(number - 1), @contest.computer, edit @solver)
@@ -148,6 +188,10 @@ fn Session.retry(edit self, number: Int) -> List<Text> {
 // Plays until it's a person's turn or the game is over, and then shows the board. A game that's
 // over gets its review.
 fn Session.let_computer_play(edit self) -> List<Text> {
+  claim goes_on_from(old @contest, @contest) and @survey == old @survey
+  claim not @contest.is_computers_turn()
+  claim (old @contest).is_computers_turn() or @contest == old @contest
+
   var lines = List<Text>()
   while @contest.is_computers_turn() {
     earlier = @contest.prediction
@@ -158,6 +202,13 @@ fn Session.let_computer_play(edit self) -> List<Text> {
   lines += @view()
   if @contest.game.position.is_over() { lines += advice.review(@contest.game, edit @solver) }
   lines
+}
+
+// Whether it's the same game with the same sides, and perhaps more moves.
+spec fn goes_on_from(earlier: Contest, later: Contest) -> Bool {
+  later.game.setup == earlier.game.setup
+    and later.computer == earlier.computer
+    and earlier.game.turns.is_prefix_of(later.game.turns)
 }
 
 // Tells of the last move, and of any change that it made to the prediction.
