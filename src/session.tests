@@ -46,6 +46,31 @@ test "new starts the same setup again, or another" {
   expect session.contest.game == Game.new(setup_of("orchard"))
 }
 
+test "a new game keeps the player's side" {
+  side = each(Side.all)
+  var session = opened("porch", side)
+  reply = session.say(each("new", "new porch heap=1,2,3", "handicap 1"))
+  expect session.contest.computer == side.computer
+  expect reply.contains("You're Long and I'm Strong.") == (side == :long)
+  expect reply.contains("You're Strong and I'm Long.") == (side == :strong)
+}
+
+test "a command that only shows something leaves the game alone" {
+  var session = opened("pitchers=1x6:3,2x5:4 heap=2", :long)
+  _ = session.say("2a")
+  before = copy session.contest
+  expect session.say("review") == "Move 1 (Long, drop 2 a) gave away 2 sips. Best was drop 2 b."
+  expect session.say("moves") == "drink a   best"
+  expect session.say("hint") == "Try drink a. With best play, it's a draw."
+  expect session.say(each("handicap", "handicaps")).starts_with("As set up, Long wins by 2 ")
+  expect session.say("rules") == phrases.rules and session.say("help") == phrases.help
+
+  listing = session.say("setups")
+  expect setups.Named.all.all(named => listing.contains(named.summary))
+  expect setups.Key.all.all(key => listing.contains(key.form))
+  expect session.contest == before
+}
+
 test "no line crashes it" (line: Text) {
   var session = opened("porch")
   _ = session.respond(line)
@@ -100,6 +125,22 @@ test "undo goes back past the computer's answer, and takes back its prediction" 
   _ = session.say("2a")
   expect session.say("undo").starts_with("Back to move 1.\nFrom here, I'll lose by at most 2.\n")
   expect session.contest.game == start
+}
+
+test "each undo takes back one more of the player's moves" {
+  var session = opened("porch", each(Side.all)), states = List<Game>()
+  while session.contest.game.position.moves().last() is some(move) {
+    states.push(session.contest.game)
+    _ = session.say(phrases.move_name(move))
+  }
+
+  expect states.size >= 2
+  for state in reverse states {
+    expect session.say("undo").starts_with("Back to move {state.turns.size + 1}.\n")
+    expect session.contest.game == state
+  }
+
+  expect session.say("undo") == "You have no move to take back."
 }
 
 test "retry goes back to any move, even after the game is over" {
