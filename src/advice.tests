@@ -44,6 +44,26 @@ test "each choice is listed with its cost" {
   var solver = Solver.new()
   expect choices(Game.new(setup_of(one_pebble)), edit solver)
     == ["drop 2 a  gives away 2 sips", "drop 2 b  best"]
+  expect choices(Game.new(setup_of("market")), edit solver)
+    == ["This is too large to solve, so I can't rank the moves."]
+}
+
+test "each choice costs what it does in the plain model" (sample: Sample) {
+  before = sample.position()
+  if before.is_over() { return }
+
+  var solver = Solver.new()
+  lines = choices(Game.new(Setup { position: before }), edit solver)
+  expect lines.size == before.moves().size
+
+  sign = if before.turn == :long { 1 } else { -1 }
+  best = sign * model.long_gain(before)
+  for index, move in before.moves() {
+    after = before.after(move)
+    lost = best - (before.water() - after.water() + sign * model.long_gain(after))
+    remark = if lost == 0 { "best" } else { "gives away {lost.with_noun("sip", "sips")}" }
+    expect lines[index] == "{move_name(move)} ".pad_end(10) + remark
+  }
 }
 
 test "a review names the moves that gave away sips, and no others" {

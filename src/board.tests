@@ -28,3 +28,13 @@ test "a pitcher that's too large to draw is only in the table" {
   lines = draw(Game.new(setup_of(each("pitchers=1000x2:5", "pitchers=1x1000:5"))))
   expect lines[1].starts_with("Pitcher") and lines.size == 6
 }
+
+test "the largest picture is 20 rows deep and 72 columns wide" {
+  expect not picture(setup_of("pitchers=34x20:5").position).is_empty()
+  expect picture(setup_of(each("pitchers=35x20:5", "pitchers=34x21:5")).position).is_empty()
+}
+
+test "a head start is shown beside the crow that has it" {
+  expect score_line(Game.new(setup_of("head-start=long:2")))
+    == "Sips: Long 0 plus a head start of 2, Strong 0"
+}

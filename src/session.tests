@@ -91,6 +91,13 @@ test "the computer answers a move, and says when a mistake helps it" {
   )
 }
 
+test "a game that's over gets no new prediction" {
+  var session = opened("pitchers=1x6:3,1x9:1 heap=1", :long)
+  reply = session.say("1b")
+  expect reply.contains("Game over: it's a draw.\nMove 1 (Long, drop 1 b) gave away 1 sip.")
+  expect not reply.contains("I'll")
+}
+
 test "the computer opens the game if the first move is its own" {
   var session = opened("porch", :long)
   reply = session.say("play strong")

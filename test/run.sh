@@ -14,6 +14,12 @@ code=0
 [ "$code" = 2 ]
 expect_text 'A setup is one of'
 
+# A folder can be opened as the input, but not read.
+code=0
+"$PROGRAM" porch < . > out 2>&1 || code=$?
+[ "$code" = 1 ]
+expect_text 'crows: '
+
 # The most and largest pitchers, with ten thousand pebbles of every size.
 pitchers=$(yes 1000x1000:500000 | head -n 26 | paste -sd, -)
 heap=$(for _ in $(seq 10); do seq 1000; done | paste -sd, -)
