@@ -126,6 +126,7 @@ pub fn Position.is_over(self) -> Bool {
 // Gives the turn to a crow, or to its rival if it has no move.
 pub fn Position.give_turn(edit self, crow: Crow) {
   claim self == Position { ..old self, turn: @turn }
+  claim (@turn == crow) == @can_move(crow)
 
   @turn = if @can_move(crow) { crow } else { crow.rival() }
 }
