@@ -92,15 +92,12 @@ pub fn review(game: Game, edit solver: Solver) -> Review {
 
   var mistakes = List<Mistake>(), unjudged = 0
   for index, turn in game.turns {
-    invariant 0 <= unjudged <= index
     invariant every at in 0..index { is_within_effort(game.turns[at].before) == (at >= unjudged) }
+
+    // Once a move has been judged, the game is small from then on.
     invariant unjudged == index or is_within_effort(game.position_after(index))
     invariant every mistake in mistakes {
       unjudged <= mistake.index < index and is_mistake(game.turns, mistake)
-    }
-
-    invariant every at in unjudged..index {
-      cost(game.turns[at]) == 0 or any mistake in mistakes { mistake.index == at }
     }
 
     prove if is_within_effort(turn.before) { is_within_effort(game.position_after(index + 1)) } by {

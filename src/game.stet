@@ -116,7 +116,6 @@ pub fn Game.replayed(self, count: Size) -> Game {
   var game = Game.new(copy @setup)
 
   for index, turn in @turns[..count] {
-    invariant game.setup == @setup and game.turns == @turns[..index]
     invariant game.position == @position_after(index)
 
     // allow(slow-guard): each move is checked against a short heap, once.

@@ -164,7 +164,6 @@ fn heap_changes(position: Position) -> List<Handicap> {
   }
 
   sizes = Set.of(position.heap.sorted())
-  prove every pebble: Measure { sizes.has(pebble) == position.heap.has(pebble) }
   var handicaps = List<Handicap>()
   for pebble in sizes {
     invariant every handicap: Handicap {

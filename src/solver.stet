@@ -141,6 +141,8 @@ pub proof fn small_stays_small(position: Position, move: Move) {
   claim is_within_effort(position.after(move))
 
   next = position.after(move)
+
+  // A move adds no pebble of any size to the heap.
   prove every size in 1..=max_measure { next.heap.count_of(size) <= position.heap.count_of(size) }
   fewer_pebbles_take_less_effort(next, position)
 }

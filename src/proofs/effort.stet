@@ -72,8 +72,9 @@ proof fn division_is_exact(
   spec next = base * shares(heap[..index + 1], count, max_measure)
   claim effort * (copies + count) / copies == next
 
-  prove heap[..index + 1] == heap[..index] + [heap[index]]
   one_more_pebble(heap[..index], heap[index], count, max_measure)
+
+  // The product is a multiple of the divisor, so nothing is rounded off.
   prove effort * (copies + count) == next * copies
 }
 
@@ -103,7 +104,6 @@ proof fn fewer_pebbles_take_less_effort(fewer: Position, more: Position) {
   short = fewer.heap.size + count
   long = more.heap.size + count
   fewer_pebbles_have_fewer_shares(fewer.heap, more.heap, count, max_measure)
-  power_grows_with_exponent(3, 0, count)
   product_grows(short, short, long, long)
   product_grows(3.power(count), short * short, 3.power(count), long * long)
   product_grows(
