@@ -19,6 +19,7 @@
 5. A handicap called fair produces a draw under best play.
 6. A move is blamed for exactly the sips that it gave away, and a best move is never blamed.
 7. Every game ends, and only when neither crow can move.
+8. A position that's small enough to solve stays so after every move.
 
 ## Other rules
 - A pebble may be dropped in a dry pitcher, which is a way to spend a turn.
@@ -30,8 +31,10 @@
   a pitcher. The computer predicts afresh for the replay.
 - A handicap is for the setup's start, and not for the position in play. It replaces any head start
   and any earlier handicap, and lasts until another setup is named.
-- The handicaps that are tried are a head start, the other crow moving first, a beak or a lift that's
-  changed by one, and one pebble more or fewer. One that makes the setup too large isn't offered.
+- The handicaps that are tried are a head start, the other crow moving first, a beak or a lift
+  that's changed by one, and one pebble more or fewer. One that makes the setup too large, or breaks
+  the next rule, isn't offered. If only its head start makes a setup unfair, the one offer is to
+  drop it.
 - In every setup Long's beak is longer, Strong lifts more, and some crow has a move.
 - There are at most 26 pitchers, one for each letter. A width, height, pebble, beak or lift is from
   1 to 1,000. The heap has no limit.
