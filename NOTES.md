@@ -32,9 +32,9 @@
 - A handicap is for the setup's start, and not for the position in play. It replaces any head start
   and any earlier handicap, and lasts until another setup is named.
 - The handicaps that are tried are a head start, the other crow moving first, a beak or a lift
-  that's changed by one, and one pebble more or fewer. One that makes the setup too large, or breaks
-  the next rule, isn't offered. If only its head start makes a setup unfair, the one offer is to
-  drop it.
+  that's changed by one, and one pebble more or fewer, of a size that's in the heap. One that makes
+  the setup too large, or breaks the next rule, isn't offered. If only its head start makes a setup
+  unfair, the one offer is to drop it.
 - In every setup Long's beak is longer, Strong lifts more, and some crow has a move.
 - There are at most 26 pitchers, one for each letter. A width, height, pebble, beak or lift is from
   1 to 1,000. The heap has no limit.

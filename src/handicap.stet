@@ -103,7 +103,12 @@ pub fn survey(setup: Setup, edit solver: Solver) -> Survey? {
     }
   }
 
-  // No fair handicap is left out, unless it's only the head start that makes the setup unfair.
+  // A head start can even up any setup, and it's listed first.
+  claim if result is some(found) and found.offers.first() is some(offer) {
+    offer.handicap is :head_start(_)
+  }
+
+  // No other fair handicap is left out, unless only its head start makes the setup unfair.
   claim if result is some(found) and found.long_lead != 0 and worth_to(:long, setup.position) != 0 {
     every handicap: Handicap {
       if is_tried(setup.position, handicap) and can_be_offered(apply(setup.position, handicap)) {
