@@ -246,6 +246,25 @@ test "a handicap replaces the setup's own head start" {
   ])
 }
 
+test "a handicap says that it drops the setup's head start" {
+  var session = opened("porch head-start=strong:4")
+  told = "Strong's head start of 4 is dropped. A pebble of size 5 is added to the heap."
+  expect session.say("handicap").ends_with("  handicap 2: {told}")
+  expect session.say("handicap 2").starts_with("{told} Best play is now a draw.\n")
+}
+
+test "the list names the handicap in play, and another one takes it back" {
+  var session = opened("garden")
+  _ = session.say("handicap 2")
+  expect session.say("handicap").starts_with("""
+    Handicap 2 is in play, so best play is a draw.
+    Without it, Long wins by 1 with best play. Any one of these alone makes it a draw:
+    """)
+  expect session.say("handicap 2").starts_with("Strong moves first. Best play is now a draw.\n")
+  expect session.say("handicap 3")
+    .starts_with("Handicap 2 is taken back.\nA pebble of size 1 is taken from the heap. Best play")
+}
+
 test "a handicap lasts until another setup is named" {
   var session = opened("porch", :long)
   _ = session.say("handicap 2")
