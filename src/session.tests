@@ -1,4 +1,6 @@
-import ./samples { setup_of }
+import ./game { HeadStart }
+import ./model
+import ./samples { Sample, setup_of }
 
 fn opened(words: Str, side: Side = :both) -> Session {
   var session = Session.new(setup_of(words), side, random.new(1))
@@ -263,6 +265,79 @@ test "the list names the handicap in play, and another one takes it back" {
   expect session.say("handicap 2").starts_with("Strong moves first. Best play is now a draw.\n")
   expect session.say("handicap 3")
     .starts_with("Handicap 2 is taken back.\nA pebble of size 1 is taken from the heap. Best play")
+}
+
+// Returns the setup that a player would expect after reading a sentence. `named` is the setup as it
+// was before any handicap.
+fn as_told(setup: Setup, sentence: Str, named: Setup) -> Setup {
+  var told = copy setup
+  edit position = told.position
+  words = sentence.replace("'s", "").lower_ascii().words().map(word => copy word)
+  number = words.filter_map(word => word.to_int()).first() else 0
+  crow = Crow.from_name(words[0]) else :long
+  edit body = if crow == :long { position.rules.long } else { position.rules.strong }
+  match words.map(word => word[..]) {
+    ["handicap", _, "is", "taken", "back"] => return copy named
+    ["nobody", "gets", "a", "head", "start"] => told.head_start.sips = 0
+    [_, "head", "start", "of", _, "is", "dropped"] => {
+      expect told.head_start == HeadStart { crow, sips: number }
+      told.head_start.sips = 0
+    }
+    [_, "gets", "a", "head", "start", "of", _, _] => {
+      expect told.head_start.sips == 0
+      told.head_start = HeadStart { crow, sips: number }
+    }
+    [_, "moves", "first"] => position.turn = crow
+    [_, "beak", "reaches", _, _] => body.beak = number
+    [_, "lifts", "pebbles", ..] => body.lift = number
+    [.., "added", "to", "the", "heap"] => position.heap.push(number)
+    [.., "taken", "from", "the", "heap"] => position.remove_pebble(number)
+    ["best", "play", "is", "now", "a", "draw"] => {}
+    else => panic("the test can't read '{sentence}'")
+  }
+
+  setup_of(setups.describe(told))
+}
+
+fn best_outcome(setup: Setup) -> Text {
+  phrases.outcome(setup.head_start.lead(:long) + model.long_gain(setup.position))
+}
+
+test "handicaps change the game just as the player is told" (
+  sample: Sample,
+  crow: Crow,
+  sips: u8,
+  picks: [u8; 3],
+) {
+  if sample.position().is_over() { return }
+
+  head_start = HeadStart { crow, sips: Int(sips) % 3 }
+  var session = opened(setups.describe(Setup { position: sample.position(), head_start }))
+  named = copy session.contest.game.setup
+  for pick in picks {
+    var expected = copy session.contest.game.setup
+    listing = session.say("handicap")
+
+    // The list begins with the result of the setup that's being played.
+    opening = listing.lines()[0]
+    if opening.ends_with("best play is a draw.") {
+      expect best_outcome(expected) == "it's a draw"
+    } else {
+      expect opening.contains(", {best_outcome(expected)} with best play.")
+    }
+
+    offers = listing.lines().filter(line => line.starts_with("  handicap "))
+    if offers.is_empty() { return }
+
+    (command, sentences) = offers[Int(pick) % offers.size].cut(':')
+    (news, _) = session.say(command).cut_text("\n\n")
+    expect sentences is some(listed) and news.contains(listed.trim())
+    for sentence in news.trim_suffix(".").split('.') {
+      expected = as_told(expected, sentence, named)
+    }
+
+    expect session.contest.game == Game.new(expected)
+  }
 }
 
 test "a handicap lasts until another setup is named" {
