@@ -30,7 +30,8 @@
 - `undo` and `retry` replay the game from its start, so they aren't moves and take no pebble out of
   a pitcher. The computer predicts afresh for the replay.
 - A handicap is for the setup's start, and not for the position in play. It replaces any head start
-  and any earlier handicap, and lasts until another setup is named.
+  and any earlier handicap, says so, and lasts until another setup is named. While one is in play,
+  the list names it, and keeps the numbers that it had.
 - The handicaps that are tried are a head start, the other crow moving first, a beak or a lift
   that's changed by one, and one pebble more or fewer, of a size that's in the heap. One that makes
   the setup too large, or breaks the next rule, isn't offered. If only its head start makes a setup

@@ -80,7 +80,12 @@ pub spec fn can_be_offered(setup: Setup) -> Bool {
 }
 
 // How a setup ends under best play, and the ways to even it up.
-pub data Survey { long_lead: Int, offers: List<Offer> }
+pub data Survey { setup: Setup, long_lead: Int, offers: List<Offer> }
+
+// Returns the number, counting from 1, of the offer that gives a setup.
+pub fn Survey.number_of(self, setup: Setup) -> Int? {
+  1 + try @offers.find_where(offer => offer.setup == setup)
+}
 
 // Each handicap replaces any head start that the setup has.
 pub fn survey(setup: Setup, edit solver: Solver) -> Survey? {
@@ -122,7 +127,7 @@ pub fn survey(setup: Setup, edit solver: Solver) -> Survey? {
 
   gain = solver.solve(:long, position)
   lead = setup.head_start.lead(:long) + gain
-  if lead == 0 { return Survey { long_lead: 0, offers: [] } }
+  if lead == 0 { return Survey { setup, long_lead: 0, offers: [] } }
 
   head_start = HeadStart { crow: if gain > 0 { :strong } else { :long }, sips: gain.abs() }
   var offers: List<Offer> = [
@@ -132,7 +137,7 @@ pub fn survey(setup: Setup, edit solver: Solver) -> Survey? {
     offers += candidates(position).filter_map(handicap => offer_if_fair(position, handicap))
   }
 
-  Survey { long_lead: lead, offers }
+  Survey { setup, long_lead: lead, offers }
 }
 
 // Lists the smallest changes of each kind, whether or not they help.

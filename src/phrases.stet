@@ -1,7 +1,7 @@
 // The sentences that tell a player what happened.
 import ./board { letter, sips }
 import ./contest { Contest, Prediction }
-import ./game { Game, Turn }
+import ./game { Game, Setup, Turn }
 import ./handicap { Handicap, Survey }
 import ./position { Crow, Move, Position, Refusal }
 
@@ -100,7 +100,7 @@ pub fn status(contest: Contest) -> Text {
   }
 }
 
-pub fn handicap_name(handicap: Handicap) -> Text {
+fn handicap_name(handicap: Handicap) -> Text {
   match handicap {
     :head_start(head_start) if head_start.sips == 0 => "Nobody gets a head start."
     :head_start(head_start) =>
@@ -113,14 +113,26 @@ pub fn handicap_name(handicap: Handicap) -> Text {
   }
 }
 
-pub fn handicap_list(survey: Survey) -> List<Text> {
+// Tells all that a handicap changes in the setup that it was found for.
+pub fn handicap_changes(handicap: Handicap, setup: Setup) -> Text {
+  name = handicap_name(handicap)
+  replaced = setup.head_start
+  if replaced.sips == 0 or (handicap is :head_start(given) and given.sips == 0) { return name }
+  "{replaced.crow.title}'s head start of {replaced.sips} is dropped. {name}"
+}
+
+pub fn handicap_list(survey: Survey, in_play: Setup) -> List<Text> {
   if survey.offers.is_empty() { return ["This setup is fair as it is: best play is a draw."] }
 
-  var lines: List<Text> = [
-    "As set up, {outcome(survey.long_lead)} with best play. Any one of these alone makes it a draw:",
-  ]
+  summary = "{outcome(survey.long_lead)} with best play. Any one of these alone makes it a draw:"
+  var lines: List<Text> = if survey.number_of(in_play) is some(number) {
+    ["Handicap {number} is in play, so best play is a draw.", "Without it, {summary}"]
+  } else {
+    ["As set up, {summary}"]
+  }
+
   for index, offer in survey.offers {
-    lines.push("  handicap {index + 1}: {handicap_name(offer.handicap)}")
+    lines.push("  handicap {index + 1}: {handicap_changes(offer.handicap, survey.setup)}")
   }
 
   lines

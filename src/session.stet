@@ -107,7 +107,7 @@ fn Session.find_handicaps(edit self) -> Survey? {
 
 fn Session.list_handicaps(edit self) -> List<Text> {
   survey = @find_handicaps() else return [phrases.no_fair_handicap]
-  phrases.handicap_list(survey)
+  phrases.handicap_list(survey, @contest.game.setup)
 }
 
 fn Session.take_handicap(edit self, number: Int) -> List<Text> {
@@ -124,8 +124,13 @@ fn Session.take_handicap(edit self, number: Int) -> List<Text> {
     return ["There's no handicap {number}. Type handicap for the list."]
   }
 
+  var lines = List<Text>()
+  if survey.number_of(@contest.game.setup) is not none {
+    lines.push("The last handicap is taken back.")
+  }
+
   offer = survey.offers[number - 1]
-  lines: List<Text> = ["{phrases.handicap_name(offer.handicap)} Best play is now a draw."]
+  lines.push("{phrases.handicap_changes(offer.handicap, survey.setup)} Best play is now a draw.")
   lines + @start(offer.setup, @contest.computer)
 }
 

@@ -182,7 +182,9 @@ test "every listed handicap is a draw when both crows play their best" {
     expect session.follow_hints().contains("Game over: it's a draw.")
   }
 
-  expect session.say("handicap") == listing
+  expect session.say("handicap")
+    == "Handicap {count} is in play, so best play is a draw.\n"
+      + listing.replace("As set up,", "Without it,")
 }
 
 // Expects just these handicaps, each as its sentence and the setup words that mean the same.
@@ -194,7 +196,9 @@ fn expect_handicaps(words: Str, outcome: Str, offers: [(Str, Str)]) {
   expect listing.size == offers.size + 1
   for index, (sentence, change) in offers {
     expect listing[index + 1] == "  handicap {index + 1}: {sentence}"
-    expect session.say("handicap {index + 1}").starts_with("{sentence} Best play is now a draw.\n")
+    undone = if index == 0 { "" } else { "The last handicap is taken back.\n" }
+    expect session.say("handicap {index + 1}")
+      .starts_with("{undone}{sentence} Best play is now a draw.\n")
     expect session.contest.game == Game.new(setup_of("{words} {change}"))
   }
 
@@ -238,9 +242,10 @@ test "either crow's beak or lift can go up or down, and the sentence says whose"
 }
 
 test "a handicap replaces the setup's own head start" {
+  dropped = "Strong's head start of 4 is dropped."
   expect_handicaps("porch head-start=strong:4", "Strong wins by 3", [
-    ("Strong gets a head start of 1 sip.", "head-start=strong:1"),
-    ("A pebble of size 5 is added to the heap.", "heap=1,1,2,3,5,5 head-start=long:0"),
+    ("{dropped} Strong gets a head start of 1 sip.", "head-start=strong:1"),
+    ("{dropped} A pebble of size 5 is added to the heap.", "heap=1,1,2,3,5,5 head-start=long:0"),
   ])
 
   expect_handicaps("garden first=strong head-start=long:2", "Long wins by 2", [
@@ -262,9 +267,9 @@ test "the list names the handicap in play, and another one takes it back" {
     Handicap 2 is in play, so best play is a draw.
     Without it, Long wins by 1 with best play. Any one of these alone makes it a draw:
     """)
-  expect session.say("handicap 2").starts_with("Strong moves first. Best play is now a draw.\n")
-  expect session.say("handicap 3")
-    .starts_with("Handicap 2 is taken back.\nA pebble of size 1 is taken from the heap. Best play")
+  undone = "The last handicap is taken back.\n"
+  expect session.say("handicap 2").starts_with("{undone}Strong moves first. Best play")
+  expect session.say("handicap 3").starts_with("{undone}A pebble of size 1 is taken from the heap.")
 }
 
 // Returns the setup that a player would expect after reading a sentence. `named` is the setup as it
@@ -277,7 +282,7 @@ fn as_told(setup: Setup, sentence: Str, named: Setup) -> Setup {
   crow = Crow.from_name(words[0]) else :long
   edit body = if crow == :long { position.rules.long } else { position.rules.strong }
   match words.map(word => word[..]) {
-    ["handicap", _, "is", "taken", "back"] => return copy named
+    ["the", "last", "handicap", "is", "taken", "back"] => return copy named
     ["nobody", "gets", "a", "head", "start"] => told.head_start.sips = 0
     [_, "head", "start", "of", _, "is", "dropped"] => {
       expect told.head_start == HeadStart { crow, sips: number }
