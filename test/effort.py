@@ -1,6 +1,7 @@
 #!/usr/bin/env python3
 """Checks that the built program answers soon, even in setups that are made to be hard for it."""
 import os
+import random
 import resource
 import subprocess
 
@@ -30,4 +31,21 @@ def test_much_water():
     assert "I've solved this setup" in output
 
 
+def test_setups_that_are_only_just_small(rng):
+    for _ in range(30):
+        strong_beak = rng.randint(1, 100)
+        long_beak = strong_beak + rng.choice([1, 10])
+        widths = rng.choices([1, 30, 1000], k=rng.choice([1, 1, 2, 3, 5]))
+        pitchers = [f"{width}x1000:{width * (1000 - rng.choice([0, long_beak]))}" for width in widths]
+        sizes = rng.choices(range(1, rng.choice([6, 30, 1000])), k=rng.choice([3, 6, 20]))
+        lift, splash = rng.choice([999, *sizes]), rng.choice(["yes", "no"])
+        words = f"pitchers={commas(pitchers)} beaks={long_beak},{strong_beak} lifts={lift},1000 splash={splash}"
+
+        # The program decides what's small, so this still finds the limit if that moves.
+        heap = rng.choices(sizes, k=60)
+        while "I've solved this setup" not in run(f"{words} heap={commas(heap)}"):
+            heap.pop()
+
+
 test_much_water()
+test_setups_that_are_only_just_small(random.Random(1))
