@@ -149,55 +149,61 @@ pub proof fn small_stays_small(position: Position, move: Move) {
 
 data Bounds { low: Int, high: Int }
 
+spec fn Bounds.contains(self, value: Int) -> Bool { @low <= value <= @high }
+
+// Whether the bounds show that the value reaches the target, or that it doesn't.
+fn Bounds.settles(self, target: Int) -> Bool { target <= @low or @high < target }
+
 // Remembers what its searches have found, so later questions about the same game are quick.
 pub type Solver { known: Map<Position, Bounds> }
   claim every position, bounds in @known { bounds.low <= worth(position) <= bounds.high }
 
 pub fn Solver.new() -> Solver { Solver { known: Map() } }
 
-// Asks only whether the worth reaches a target, since then the first move that does settles it.
-fn Solver.reaches(edit self, position: Position, target: Int) -> Bool {
-  claim result == (worth(position) >= target)
+// Narrows the worth down just enough to tell whether it reaches a target, since then the first move
+// that does settles it. The bounds often say much more, which saves later searches.
+fn Solver.narrow(edit self, position: Position, target: Int) -> Bounds {
+  claim result.contains(worth(position)) and result.settles(target)
 
   proof no_move_beats_worth(position)
   proof some_move_has_worth(position)
   proof worth_is_within_water(position)
   water = position.water()
   var bounds = @known.get(position) else Bounds { low: -water, high: water }
-  if target <= bounds.low { return true }
-  if target > bounds.high { return false }
+  if bounds.settles(target) { return bounds }
 
   moves = position.moves()
-  if moves.is_empty() { return target <= 0 }
-  is_reached = @first_reaching(position, moves, target) is not none
-  if is_reached { bounds.low = target } else { bounds.high = target - 1 }
+  if moves.is_empty() { return Bounds { low: 0, high: 0 } }
+
+  // One move is enough to raise the low bound, but it takes all of them to lower the high one.
+  var highest = bounds.low
+  for index, move in moves {
+    invariant every tried in moves[..index] { move_worth(position, tried) <= highest }
+
+    found = @narrow_move(position, move, target)
+    bounds.low = max(bounds.low, found.low)
+    highest = max(highest, found.high)
+    if bounds.low >= target { break }
+  }
+
+  if bounds.low < target { bounds.high = highest }
   @known[position] = bounds
-  is_reached
+  bounds
 }
 
-fn Solver.first_reaching(edit self, position: Position, moves: [Move], target: Int) -> Move? {
-  proved require every move in moves { position.allows(move) }
-  claim if result is some(move) {
-    position.allows(move) and move_worth(position, move) >= target
+fn Solver.narrow_move(edit self, position: Position, move: Move, target: Int) -> Bounds {
+  proved require position.allows(move)
+  claim result.contains(move_worth(position, move)) and result.settles(target)
+
+  next = position.after(move)
+  sips = position.sips(move)
+  if next.turn == position.turn {
+    rest = @narrow(next, target - sips)
+    Bounds { low: sips + rest.low, high: sips + rest.high }
+  } else {
+    rest = @narrow(next, 1 + sips - target)
+    Bounds { low: sips - rest.high, high: sips - rest.low }
   }
-
-  claim if result is none {
-    every move in moves { move_worth(position, move) < target }
-  }
-
-  for move in moves {
-    next = position.after(move)
-    needed = target - position.sips(move)
-    is_reached = if next.turn == position.turn {
-      @reaches(next, needed)
-    } else {
-      not @reaches(next, 1 - needed)
-    }
-
-    if is_reached { return move }
-  }
-
-  none
 }
 
 // Returns how many more sips than its rival the crow will drink from here on, under best play.
@@ -209,8 +215,9 @@ pub fn Solver.solve(edit self, crow: Crow, position: Position) -> Int {
   while low < high {
     invariant low <= worth(position) <= high
 
-    middle = high - (high - low) / 2
-    if @reaches(position, middle) { low = middle } else { high = middle - 1 }
+    found = @narrow(position, high - (high - low) / 2)
+    low = max(low, found.low)
+    high = min(high, found.high)
   }
 
   if position.turn == crow { low } else { -low }
@@ -221,7 +228,7 @@ pub fn Solver.has_worth(edit self, crow: Crow, position: Position, gain: Int) ->
   claim result == (worth_to(crow, position) == gain)
 
   target = if position.turn == crow { gain } else { -gain }
-  @reaches(position, target) and not @reaches(position, target + 1)
+  @narrow(position, target).low >= target and @narrow(position, target + 1).high <= target
 }
 
 pub fn Solver.best_move(edit self, position: Position) -> Move {
@@ -231,9 +238,14 @@ pub fn Solver.best_move(edit self, position: Position) -> Move {
   proof no_move_beats_worth(position)
   proof some_move_has_worth(position)
   target = @solve(position.turn, position)
-  found = @first_reaching(position, position.moves(), target)
+  moves = position.moves()
+  for index, move in moves {
+    invariant every tried in moves[..index] { move_worth(position, tried) < target }
+
+    if @narrow_move(position, move, target).low >= target { return move }
+  }
 
   // So the panic below can't happen.
-  prove found is not none
-  found else panic("some move has the best worth")
+  prove false
+  panic("some move has the best worth")
 }
