@@ -47,5 +47,12 @@ def test_setups_that_are_only_just_small(rng):
             heap.pop()
 
 
+def test_a_player_who_can_lift_nothing():
+    pitchers = commas(["1000x1000:5"] * 26)
+    output = run(f"pitchers={pitchers} heap={commas(range(4, 804))} lifts=3,1000 splash=no")
+    assert "\n800. Strong drops" in output and "Game over" in output
+
+
 test_much_water()
 test_setups_that_are_only_just_small(random.Random(1))
+test_a_player_who_can_lift_nothing()
