@@ -1,5 +1,6 @@
 #!/usr/bin/env python3
 """Checks that the built program answers soon, even in setups that are made to be hard for it."""
+import itertools
 import os
 import random
 import resource
@@ -8,16 +9,16 @@ import subprocess
 MAX_SECONDS = 10  # Of CPU time, so that a busy machine doesn't count against the program.
 
 
-def run(setup):
-    """Returns what the program prints for a setup, up to the player's first move."""
+def run(*arguments, typed=""):
+    """Returns all that the program prints."""
     done = subprocess.run(
-        [os.environ["PROGRAM"], setup],
-        stdin=subprocess.DEVNULL,
+        [os.environ["PROGRAM"], *arguments],
+        input=typed,
         stdout=subprocess.PIPE,
         text=True,
         preexec_fn=lambda: resource.setrlimit(resource.RLIMIT_CPU, (MAX_SECONDS, MAX_SECONDS)),
     )
-    assert done.returncode == 0, f"exit {done.returncode}, with {MAX_SECONDS} s for {setup[:200]}"
+    assert done.returncode == 0, f"exit {done.returncode}, with {MAX_SECONDS} s for {arguments!r:.200}"
     return done.stdout
 
 
@@ -53,6 +54,16 @@ def test_a_player_who_can_lift_nothing():
     assert "\n800. Strong drops" in output and "Game over" in output
 
 
+def test_guesses_whoever_is_stuck():
+    heap = commas(4 + index % 900 for index in range(3000))
+    shapes = ["1000x1000:5", "1000x1000:999000", "1x3:0"]  # Out of reach, in reach and too small.
+    for shape, lift, splash in itertools.product(shapes, [3, 500], ["yes", "no"]):
+        pitchers = commas([shape] * 24 + ["1000x1000:5"] * 2)
+        words = f"pitchers={pitchers} heap={heap} lifts={lift},1000 splash={splash}"
+        assert run("--play", "both", words, typed="hint\n" * 100).count("My guess is") == 100
+
+
 test_much_water()
 test_setups_that_are_only_just_small(random.Random(1))
 test_a_player_who_can_lift_nothing()
+test_guesses_whoever_is_stuck()
