@@ -105,12 +105,14 @@ pub fn Position.can_move(self, crow: Crow) -> Bool {
       prove @refusal(crow, :drink(at)) is none
       return true
     }
+  }
 
-    for pebble in @heap {
-      if pebble <= body.lift and pebble <= pitcher.room() {
-        prove @refusal(crow, :drop(pebble, at)) is none
-        return true
-      }
+  // Trying only the pitcher with the most room keeps this to one pass over the heap.
+  roomiest = @pitchers.find_max_by(pitcher => pitcher.room()) else return false
+  for pebble in @heap {
+    if pebble <= body.lift and pebble <= @pitchers[roomiest].room() {
+      prove @refusal(crow, :drop(pebble, roomiest)) is none
+      return true
     }
   }
 
