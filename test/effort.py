@@ -1,25 +1,36 @@
 #!/usr/bin/env python3
-"""Checks that the built program answers soon, even in setups that are made to be hard for it."""
+"""Checks the built program's time and memory, even in setups that are made to be hard for it."""
 import itertools
 import os
 import random
 import resource
 import subprocess
+import sys
+import tempfile
 
 MAX_SECONDS = 10  # Of CPU time, so that a busy machine doesn't count against the program.
 
 
-def run(*arguments, typed=""):
+def run(*arguments, typed="", max_megabytes=None):
     """Returns all that the program prints."""
-    done = subprocess.run(
-        [os.environ["PROGRAM"], *arguments],
-        input=typed,
-        stdout=subprocess.PIPE,
-        text=True,
-        preexec_fn=lambda: resource.setrlimit(resource.RLIMIT_CPU, (MAX_SECONDS, MAX_SECONDS)),
-    )
-    assert done.returncode == 0, f"exit {done.returncode}, with {MAX_SECONDS} s for {arguments!r:.200}"
-    return done.stdout
+    with tempfile.TemporaryFile("w+") as lines:
+        lines.write(typed)
+        lines.seek(0)
+        with subprocess.Popen(
+            [os.environ["PROGRAM"], *arguments],
+            stdin=lines,
+            stdout=subprocess.PIPE,
+            text=True,
+            preexec_fn=lambda: resource.setrlimit(resource.RLIMIT_CPU, (MAX_SECONDS, MAX_SECONDS)),
+        ) as program:
+            output = program.stdout.read()
+            _, status, usage = os.wait4(program.pid, 0)
+            program.returncode = os.waitstatus_to_exitcode(status)
+
+    assert program.returncode == 0, f"exit {program.returncode}, with {MAX_SECONDS} s for {arguments!r:.200}"
+    megabytes = usage.ru_maxrss // (1024 * 1024 if sys.platform == "darwin" else 1024)
+    assert max_megabytes is None or megabytes <= max_megabytes, f"{megabytes} MB for {arguments!r:.200}"
+    return output
 
 
 def commas(items):
@@ -63,7 +74,13 @@ def test_guesses_whoever_is_stuck():
         assert run("--play", "both", words, typed="hint\n" * 100).count("My guess is") == 100
 
 
+def test_a_long_run_of_splashes():
+    output = run(f"pitchers=1000x1000:5 heap={commas([4] * 10_000)}", max_megabytes=100)
+    assert "\n10000. Strong drops 4 in a." in output
+
+
 test_much_water()
 test_setups_that_are_only_just_small(random.Random(1))
 test_a_player_who_can_lift_nothing()
 test_guesses_whoever_is_stuck()
+test_a_long_run_of_splashes()
