@@ -79,8 +79,19 @@ def test_a_long_run_of_splashes():
     assert "\n10000. Strong drops 4 in a." in output
 
 
+def test_long_games_with_a_large_heap():
+    """Whoever plays, and whatever's asked afterward, no move leaves a copy of the heap behind."""
+    heap = commas([1] * 1000 + [4] * 1000 + [9] * 20_000)
+    for side, command in itertools.product(["long", "strong", "both"], ["review", "undo", "retry 900"]):
+        typed = "1a\n" * 1000 + command + "\n"
+        setup = f"pitchers=1000x1000:5 heap={heap} splash=no"
+        output = run("--play", side, setup, typed=typed, max_megabytes=100)
+        assert "\n1000. " in output
+
+
 test_much_water()
 test_setups_that_are_only_just_small(random.Random(1))
 test_a_player_who_can_lift_nothing()
 test_guesses_whoever_is_stuck()
 test_a_long_run_of_splashes()
+test_long_games_with_a_large_heap()
