@@ -27,7 +27,7 @@ pub fn review(game: Game, edit solver: Solver) -> List<Text> {
 
 fn blame(game: Game, mistake: Mistake) -> Text {
   turn = game.turns[mistake.index]
-  played = "Move {mistake.index + 1} ({turn.before.turn.title}, {move_name(turn.move)})"
+  played = "Move {mistake.index + 1} ({turn.crow.title}, {move_name(turn.move)})"
   "{played} gave away {board.sips(mistake.sips)}. Best was {move_name(mistake.better)}."
 }
 

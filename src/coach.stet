@@ -67,9 +67,11 @@ pub data Mistake { index: Size, sips: Int, better: Move }
 // The first `unjudged` moves were made in positions that were too large to solve.
 pub data Review { unjudged: Size, mistakes: List<Mistake> }
 
-pub spec fn is_mistake(turns: [Turn], mistake: Mistake) -> Bool {
-  turns.get(mistake.index) is some(turn)
-    and mistake.sips == cost(turn)
+pub spec fn is_mistake(game: Game, mistake: Mistake) -> Bool {
+  if mistake.index >= game.turns.size { return false }
+
+  turn = game.turn_at(mistake.index)
+  mistake.sips == cost(turn)
     and mistake.sips > 0
     and turn.before.allows(mistake.better)
     and move_worth(turn.before, mistake.better) == worth(turn.before)
@@ -77,29 +79,34 @@ pub spec fn is_mistake(turns: [Turn], mistake: Mistake) -> Bool {
 
 pub fn review(game: Game, edit solver: Solver) -> Review {
   claim result.unjudged <= game.turns.size
-  claim every index, turn in game.turns {
-    is_within_effort(turn.before) == (index >= result.unjudged)
+  claim every index in 0..game.turns.size {
+    is_within_effort(game.position_after(index)) == (index >= result.unjudged)
   }
 
   // Each move that's blamed deserves it, and no later move that gave something away is missed.
   claim every mistake in result.mistakes {
-    mistake.index >= result.unjudged and is_mistake(game.turns, mistake)
+    mistake.index >= result.unjudged and is_mistake(game, mistake)
   }
 
   claim every index in result.unjudged..game.turns.size {
-    cost(game.turns[index]) == 0 or any mistake in result.mistakes { mistake.index == index }
+    cost(game.turn_at(index)) == 0 or any mistake in result.mistakes { mistake.index == index }
   }
 
-  var mistakes = List<Mistake>(), unjudged = 0
-  for index, turn in game.turns {
-    invariant every at in 0..index { is_within_effort(game.turns[at].before) == (at >= unjudged) }
+  var mistakes = List<Mistake>(), unjudged = 0, position = copy game.setup.position
+  for index, played in game.turns {
+    invariant position == game.position_after(index)
+    invariant every at in 0..index {
+      is_within_effort(game.position_after(at)) == (at >= unjudged)
+    }
 
     // Once a move has been judged, the game is small from then on.
     invariant unjudged == index or is_within_effort(game.position_after(index))
     invariant every mistake in mistakes {
-      unjudged <= mistake.index < index and is_mistake(game.turns, mistake)
+      unjudged <= mistake.index < index and is_mistake(game, mistake)
     }
 
+    turn = Turn { before: position, move: played.move }
+    position = turn.before.after(turn.move)
     prove if is_within_effort(turn.before) { is_within_effort(game.position_after(index + 1)) } by {
       small_stays_small(turn.before, turn.move)
     }

@@ -16,13 +16,13 @@ test "the blame adds up to the gap between best play and the result" (
   picks: [u8; 16],
 ) {
   var solver = Solver.new(), game = Game.new(Setup { position: sample.position() })
+  var expected = model.long_gain(sample.position())
   for pick in picks {
     moves = game.position.moves()
-    if not moves.is_empty() { game.play(moves[Int(pick) % moves.size]) }
-  }
+    if moves.is_empty() { break }
 
-  var expected = model.long_gain(sample.position())
-  for turn in game.turns {
+    turn = Turn { before: game.position, move: moves[Int(pick) % moves.size] }
+    game.play(turn.move)
     if judge(turn, edit solver) is :gave_away(sips, _) {
       expected += if turn.before.turn == :long { -sips } else { sips }
     }

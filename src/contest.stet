@@ -64,7 +64,7 @@ pub fn Contest.is_computers_turn(self) -> Bool {
 
 pub fn Contest.play_for_player(edit self, move: Move, edit solver: Solver) {
   require @game.position.allows(move) and not @is_computers_turn()
-  claim @game.turns == old @game.turns + [Turn { before: old @game.position, move }]
+  claim @game.turns == old @game.turns + [Turn { before: old @game.position, move }.played()]
 
   proof no_move_beats_worth(@game.position)
   @game.play(move)

@@ -1,5 +1,5 @@
 // A game in progress: where it began, the moves so far and the score.
-import ./pitcher { max_measure }
+import ./pitcher { Volume, max_measure }
 import ./position { Crow, Move, Position, all_stone, max_pitchers }
 
 pub const max_water = max_pitchers * max_measure * max_measure
@@ -17,10 +17,17 @@ pub data Setup { position: Position, head_start: HeadStart = HeadStart {} }
 
 pub data Turn { before: Position, move: Move } where before.allows(move)
 
+// What a game keeps of a turn. The position is left out, since each one has a whole heap.
+pub data Played { crow: Crow, move: Move, sips: Volume }
+
+pub fn Turn.played(self) -> Played {
+  Played { crow: @before.turn, move: @move, sips: @before.sips(@move) }
+}
+
 pub type Game {
   pub readonly setup: Setup,
   pub readonly position: Position,
-  pub readonly turns: List<Turn>,
+  pub readonly turns: List<Played>,
   long_drunk: Size,
   strong_drunk: Size,
 }
@@ -31,8 +38,10 @@ pub type Game {
   claim all_stone(@position) == all_stone(@setup.position)
 
   // The recorded moves lead from the setup to the position in play, one after another.
-  claim @position_after(0) == @setup.position
-  claim every index, turn in @turns { @position_after(index + 1) == turn.before.after(turn.move) }
+  claim @position == @position_after(@turns.size)
+  claim every index, played in @turns {
+    @position_after(index).allows(played.move) and played == @turn_at(index).played()
+  }
 
   // Each crow has drunk what its own moves took.
   claim @long_drunk == drunk_in(@turns, :long) and @strong_drunk == drunk_in(@turns, :strong)
@@ -47,11 +56,22 @@ pub type Game {
 
 // The position as it was when `count` moves had been played.
 pub spec fn Game.position_after(self, count: Int) -> Position {
-  if @turns.get(count) is some(turn) { turn.before } else { @position }
+  reached(@setup.position, @turns[..count])
 }
 
-pub spec fn drunk_in(turns: [Turn], crow: Crow) -> Int {
-  turns.sum(turn => if turn.before.turn == crow { turn.before.sips(turn.move) } else { 0 })
+pub spec fn Game.turn_at(self, index: Int) -> Turn {
+  Turn { before: @position_after(index), move: @turns[index].move }
+}
+
+// Where the moves lead. A game only has moves that are allowed, so none of its own is skipped.
+spec fn reached(start: Position, turns: [Played]) -> Position {
+  last = turns.last() else return start
+  before = reached(start, turns[..turns.size - 1])
+  if before.allows(last.move) { before.after(last.move) } else { before }
+}
+
+pub spec fn drunk_in(turns: [Played], crow: Crow) -> Int {
+  turns.sum(played => if played.crow == crow { played.sips } else { 0 })
 }
 
 pub fn Game.new(take setup: Setup) -> Game {
@@ -89,7 +109,7 @@ pub fn Game.play(edit self, move: Move) {
   spec before = old @position
 
   claim @position == before.after(move) and @setup == old @setup
-  claim @turns == old @turns + [Turn { before, move }]
+  claim @turns == old @turns + [Turn { before, move }.played()]
 
   // The sips go to the crow that drank them.
   claim @drunk(before.turn) == (old self).drunk(before.turn) + before.sips(move)
@@ -101,7 +121,7 @@ pub fn Game.play(edit self, move: Move) {
     :strong => @strong_drunk += sips
   }
 
-  @turns.push(Turn { before: @position, move })
+  @turns.push(Played { crow: @position.turn, move, sips })
   @position = @position.after(move)
 }
 

@@ -4,10 +4,10 @@ import ./advice
 import ./board
 import ./command { Side }
 import ./contest { Contest, Prediction }
-import ./game { Game, Setup }
+import ./game { Game, Setup, Turn }
 import ./handicap { Survey }
 import ./phrases
-import ./position { Crow, Move }
+import ./position { Crow, Move, Position }
 import ./setups
 import ./solver { Solver }
 
@@ -153,13 +153,13 @@ fn Session.play(edit self, move: Move) -> List<Text> {
 
   // allow(slow-guard): it is one more check of a typed move.
   @contest.play_for_player(move, edit @solver)
-  lines = @last_move_news(earlier)
+  lines = @last_move_news(position, earlier)
   lines + @let_computer_play()
 }
 
 fn Session.undo(edit self) -> List<Text> {
   computer = @contest.computer
-  index = @contest.game.turns.find_last_where(turn => computer != turn.before.turn)
+  index = @contest.game.turns.find_last_where(turn => computer != turn.crow)
     else return ["You have no move to take back."]
   @retry(index + 1)
 }
@@ -170,7 +170,7 @@ fn Session.retry(edit self, number: Int) -> List<Text> {
   claim @contest.game.setup == before.setup and @contest.computer == old @contest.computer
   claim if 1 <= number <= before.turns.size {
     kept = before.turns[..number - 1]
-    turn = before.turns[number - 1].before.turn
+    turn = before.turns[number - 1].crow
 
     // If that move was the computer's, it plays again at once.
     kept.is_prefix_of(@contest.game.turns)
@@ -199,9 +199,9 @@ fn Session.let_computer_play(edit self) -> List<Text> {
 
   var lines = List<Text>()
   while @contest.is_computers_turn() {
-    earlier = @contest.prediction
+    (before, earlier) = (@contest.game.position, @contest.prediction)
     @contest.play_for_computer(edit @solver)
-    lines += @last_move_news(earlier)
+    lines += @last_move_news(before, earlier)
   }
 
   lines += @view()
@@ -217,9 +217,10 @@ spec fn goes_on_from(earlier: Contest, later: Contest) -> Bool {
 }
 
 // Tells of the last move, and of any change that it made to the prediction.
-fn Session.last_move_news(self, earlier: Prediction?) -> List<Text> {
+fn Session.last_move_news(self, before: Position, earlier: Prediction?) -> List<Text> {
   game = @contest.game
-  turn = game.turns.last() else panic("a move has just been played")
+  played = game.turns.last() else panic("a move has just been played")
+  turn = Turn { before, move: played.move }
   var lines: List<Text> = ["{game.turns.size}. {phrases.narration(turn, game.position)}"]
   if @contest.prediction is some(prediction)
       and earlier != prediction
