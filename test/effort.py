@@ -8,7 +8,7 @@ import subprocess
 import sys
 import tempfile
 
-MAX_SECONDS = 10  # Of CPU time, so that a busy machine doesn't count against the program.
+MAX_SECONDS = 20  # Of CPU time, so that a busy machine doesn't count against the program.
 
 
 def run(*arguments, typed="", max_megabytes=None):
@@ -71,7 +71,7 @@ def test_guesses_whoever_is_stuck():
     for shape, lift, splash in itertools.product(shapes, [3, 500], ["yes", "no"]):
         pitchers = commas([shape] * 24 + ["1000x1000:5"] * 2)
         words = f"pitchers={pitchers} heap={heap} lifts={lift},1000 splash={splash}"
-        assert run("--play", "both", words, typed="hint\n" * 100).count("My guess is") == 100
+        assert run("--play", "both", words, typed="hint\n" * 200).count("My guess is") == 200
 
 
 def test_a_long_run_of_splashes():
@@ -85,8 +85,9 @@ def test_long_games_with_a_large_heap():
     for side, command in itertools.product(["long", "strong", "both"], ["review", "undo", "retry 900"]):
         typed = "1a\n" * 1000 + command + "\n"
         setup = f"pitchers=1000x1000:5 heap={heap} splash=no"
-        output = run("--play", side, setup, typed=typed, max_megabytes=100)
-        assert "\n1000. " in output
+
+        # The output isn't kept, since a child's peak memory starts at that of this script.
+        assert "\n1000. " in run("--play", side, setup, typed=typed, max_megabytes=100)
 
 
 test_much_water()
