@@ -75,6 +75,9 @@ pub fn Contest.play_for_computer(edit self, edit solver: Solver) {
   require @is_computers_turn()
   claim @game.turns.size == old @game.turns.size + 1 and (old @game.turns).is_prefix_of(@game.turns)
 
+  // Once it has solved the game, its own moves leave the result under best play as it was.
+  claim if old @prediction is not none { @prediction == old @prediction }
+
   move = if @prediction is none {
     guess.guess(@game.position)
   } else {

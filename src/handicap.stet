@@ -87,11 +87,18 @@ pub fn Survey.number_of(self, setup: Setup) -> Int? {
   1 + try @offers.find_where(offer => offer.setup == setup)
 }
 
+// Whether `setup` is the one that was surveyed, or that one with a handicap from the list.
+pub spec fn Survey.covers(self, setup: Setup) -> Bool {
+  setup == @setup or any offer in @offers { offer.setup == setup }
+}
+
 // Each handicap replaces any head start that the setup has.
 pub fn survey(setup: Setup, edit solver: Solver) -> Survey? {
   claim (result is not none) == is_within_effort(setup.position)
   claim if result is some(found) {
-    found.long_lead == long_lead(setup) and found.offers.is_empty() == (long_lead(setup) == 0)
+    found.setup == setup
+      and found.long_lead == long_lead(setup)
+      and found.offers.is_empty() == (long_lead(setup) == 0)
   }
 
   // Each offer's setup is the one that its handicap describes.

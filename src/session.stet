@@ -3,13 +3,13 @@ import random
 import ./advice
 import ./board
 import ./command { Side }
-import ./contest { Contest, Prediction }
+import ./contest { Contest, Prediction, final_lead }
 import ./game { Game, Setup, Turn }
 import ./handicap { Survey }
 import ./phrases
 import ./position { Crow, Move, Position }
 import ./setups
-import ./solver { Solver }
+import ./solver { Solver, is_within_effort }
 
 pub type Session {
   contest: Contest,
@@ -18,6 +18,8 @@ pub type Session {
   // This is kept until another setup is named, so that a player can try one handicap after another.
   survey: Survey? = none,
 }
+  // The list of handicaps is never one that's left over from another setup.
+  claim if @survey is some(listed) { listed.covers(@contest.game.setup) }
 
 pub fn Session.new(setup: Setup, side: Side, rng: random.Rng) -> Session {
   var solver = Solver.new()
@@ -67,7 +69,13 @@ pub fn Session.respond(edit self, line: Str) -> List<Text>? {
 fn Session.view(self) -> List<Text> { board.draw(@contest.game) + [phrases.status(@contest)] }
 
 fn Session.start(edit self, setup: Setup, computer: Crow?) -> List<Text> {
+  proved require if @survey is some(listed) { listed.covers(setup) }
   claim @contest.game.setup == setup and @contest.computer == computer and @survey == old @survey
+
+  // Nothing that was played before counts against the new game.
+  claim if is_within_effort(setup.position) {
+    final_lead(@contest.game, :long) == handicap.long_lead(setup)
+  }
 
   // What the solver knows about another setup would only take up memory.
   if setup.position != @contest.game.setup.position { @solver = Solver.new() }
@@ -78,6 +86,7 @@ fn Session.start(edit self, setup: Setup, computer: Crow?) -> List<Text> {
 
 fn Session.introduce(edit self) -> List<Text> {
   claim goes_on_from(old @contest, @contest) and @survey == old @survey
+  claim keeps_result(old @contest, @contest)
 
   var lines: List<Text> = ["", "New game: {setups.describe(@contest.game.setup)}"]
   if @contest.computer is some(crow) {
@@ -114,7 +123,7 @@ fn Session.take_handicap(edit self, number: Int) -> List<Text> {
   // The game that starts is the one with that number in the list, and so it's a draw.
   claim if old @survey is not none { @survey == old @survey }
   claim if @survey is some(listed) and listed.offers.get(number - 1) is some(chosen) {
-    @contest.game.setup == chosen.setup and handicap.long_lead(@contest.game.setup) == 0
+    @contest.game.setup == chosen.setup and final_lead(@contest.game, :long) == 0
   } else {
     @contest == old @contest
   }
@@ -194,11 +203,13 @@ fn Session.retry(edit self, number: Int) -> List<Text> {
 // over gets its review.
 fn Session.let_computer_play(edit self) -> List<Text> {
   claim goes_on_from(old @contest, @contest) and @survey == old @survey
-  claim not @contest.is_computers_turn()
+  claim keeps_result(old @contest, @contest) and not @contest.is_computers_turn()
   claim (old @contest).is_computers_turn() or @contest == old @contest
 
   var lines = List<Text>()
   while @contest.is_computers_turn() {
+    invariant (old @contest).prediction is none or @contest.prediction == (old @contest).prediction
+
     (before, earlier) = (@contest.game.position, @contest.prediction)
     @contest.play_for_computer(edit @solver)
     lines += @last_move_news(before, earlier)
@@ -214,6 +225,12 @@ spec fn goes_on_from(earlier: Contest, later: Contest) -> Bool {
   later.game.setup == earlier.game.setup
     and later.computer == earlier.computer
     and earlier.game.turns.is_prefix_of(later.game.turns)
+}
+
+// Whether a small game still ends the same way under best play.
+spec fn keeps_result(earlier: Contest, later: Contest) -> Bool {
+  not is_within_effort(earlier.game.position)
+    or final_lead(later.game, :long) == final_lead(earlier.game, :long)
 }
 
 // Tells of the last move, and of any change that it made to the prediction.

@@ -357,6 +357,15 @@ test "a handicap lasts until another setup is named" {
   expect session.contest.game.setup == setup_of("porch")
 }
 
+test "taking the same handicap again starts a new game" {
+  var session = opened("porch", each(Side.all))
+  _ = session.say("handicap 2")
+  start = copy session.contest
+  _ = session.say(phrases.move_name(start.game.position.moves()[0]))
+  _ = session.say("handicap 2")
+  expect session.contest == start
+}
+
 test "a fair game is still a draw after going back" {
   var session = opened("garden", :long)
   _ = session.say("handicap 1")
