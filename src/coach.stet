@@ -95,6 +95,8 @@ pub fn review(game: Game, edit solver: Solver) -> Review {
   var mistakes = List<Mistake>(), unjudged = 0, position = copy game.setup.position
   for index, played in game.turns {
     invariant position == game.position_after(index)
+
+    // The moves that were too large to judge are just the first ones.
     invariant every at in 0..index {
       is_within_effort(game.position_after(at)) == (at >= unjudged)
     }

@@ -135,9 +135,7 @@ pub fn Game.replayed(self, count: Size) -> Game {
 
   var game = Game.new(copy @setup)
 
-  for index, turn in @turns[..count] {
-    invariant game.position == @position_after(index)
-
+  for turn in @turns[..count] {
     // allow(slow-guard): each move is checked against a short heap, once.
     game.play(turn.move)
   }

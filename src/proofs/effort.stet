@@ -104,7 +104,6 @@ proof fn fewer_pebbles_take_less_effort(fewer: Position, more: Position) {
   short = fewer.heap.size + count
   long = more.heap.size + count
   fewer_pebbles_have_fewer_shares(fewer.heap, more.heap, count, max_measure)
-  product_grows(short, short, long, long)
   product_grows(3.power(count), short * short, 3.power(count), long * long)
   product_grows(
     3.power(count) * (short * short),
