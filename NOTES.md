@@ -9,6 +9,11 @@
 2. **What is the "score" that the computer predicts?** Here it's the lead: its own sips, less the
    other crow's, with any head start counted. Water can be left over, so the way to drink the most
    isn't always the way to win, and the computer promises no number of sips.
+3. **Which setups are "small"?** Here it's an estimate from the numbers of pitchers and pebbles, so
+   the answer is known at once, but it errs both ways. It counts pebbles that nobody can lift and
+   pitchers that are dry, so the garden with a 6 and a 7 added is "too large", and so is any game
+   with 12 pitchers, even at its last move. Yet an odd small setup can take gigabytes. The other way
+   is to search every setup up to a limit, which would make the player wait before each guess.
 
 ## Rules that always hold
 1. Water drunk plus water remaining always equals the starting amount.
@@ -41,4 +46,6 @@
   1 to 1,000. The heap has no limit.
 - Pitchers that are over 20 rows deep or 72 columns wide in all are shown only in the table.
 - A line that's refused changes nothing. The program exits with 0 at `quit` or the end of its input,
-  2 for a bad command line, and 1 if it can't read its input. It saves nothing.
+  2 for a bad command line, 1 if it can't read its input, 101 if it can't write its output and 141
+  if that's a closed pipe. It saves nothing.
+- Capitals make no difference in a typed line, but the command line has to be in lower case.

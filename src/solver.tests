@@ -40,6 +40,16 @@ test "a position is large if it has many pebbles or many pitchers" {
   expect not is_small(Position { ..two_pitchers(), pitchers: row, heap: [] })
 }
 
+test "the sizes that README.md calls small are so, even if no two pebbles are alike" {
+  (count, pebbles) = each((3, 7), (2, 9))
+  pitchers = List.filled(count, Pitcher { width: 1, height: 1, water: 1 })
+  expect is_small(Position {
+    ..two_pitchers(),
+    pitchers,
+    heap: List.filled_by(pebbles, i => i + 1),
+  })
+}
+
 test "taking a pebble from a small position leaves a small one" (sizes: [u8; 14], count: u8) {
   var position = Position {
     ..two_pitchers(),
