@@ -1,19 +1,7 @@
 # Notes
 
 ## Open questions
-1. **May a heavy stone earn another turn?** The spec doesn't say what strength is good for. With
-   strictly alternating turns it's a burden: Long can drink whatever Strong raises, so heavy stones
-   only feed Long. In a trial of 720 random setups Strong won none, and lifting more made it worse
-   off in nine out of ten. So a stone that the other crow couldn't lift lands with a splash, and its
-   crow goes again. The setup word `splash=no` gives the game without that rule.
-2. **What is the "score" that the computer predicts?** Here it's the lead: its own sips, less the
-   other crow's, with any head start counted. Water can be left over, so the way to drink the most
-   isn't always the way to win, and the computer promises no number of sips.
-3. **Which setups are "small"?** Here it's an estimate from the numbers of pitchers and pebbles, so
-   the answer is known at once, but it errs both ways. It counts pebbles that nobody can lift and
-   pitchers that are dry, so the garden with a 6 and a 7 added is "too large", and so is any game
-   with 12 pitchers, even at its last move. Yet an odd small setup can take gigabytes. The other way
-   is to search every setup up to a limit, which would make the player wait before each guess.
+None.
 
 ## Rules that always hold
 1. Water drunk plus water remaining always equals the starting amount.
@@ -25,12 +13,31 @@
 6. A move is blamed for exactly the sips that it gave away, and a best move is never blamed.
 7. Every game ends, and only when neither crow can move.
 8. A position that's small enough to solve stays so after every move.
+9. Every line of play that `why` shows can really be played, gives nothing away after its first
+   move, and reaches the sips and result that it states.
+10. The two results that `why` shows differ by exactly the sips that the move is blamed for, and the
+    differences by pitcher account for all of them.
+11. Asking why changes nothing: not the game, the prediction, the handicaps, or what the computer
+    plays next.
 
 ## Other rules
 - A pebble may be dropped in a dry pitcher, which is a way to spend a turn.
 - A head start is only points. It takes no water from the pitchers.
 - "Gave away 2 sips" is counted in the final lead, so one sip that changes beaks counts as two.
 - A review follows each finished game. It skips moves made while the game was too large to solve.
+- Where a mistake changes its own crow's result under best play, head start included, its line says
+  so, as in "turning a win into a loss". A review that blames any move ends by naming the worst,
+  which is the one that gave away most, and the earliest on a tie.
+- `why` alone explains the worst move, or prints the review if no move is blamed. `why 3` explains a
+  move of either crow, even once the game is over. `why 3 b` is about dropping a 3 in b.
+- `why` gives the review's verdict, with "would" if the move was typed. Then comes the move and the
+  best play after it, as far as the last drink, with the sips and the result. For a mistake it does
+  the same for the best move, and lists where a crow drinks different amounts in the two lines, by
+  pitcher and with Long first.
+- `why` refuses in one line, for the first of these that applies: no move has that number, the typed
+  move couldn't be played there, or the position before the move is too large to solve.
+- Of several best moves, the one that's named or played is the first that `moves` lists.
+- The computer predicts its lead, and promises no number of sips.
 - When a player's mistake raises the computer's prediction, the computer says so at once.
 - `undo` and `retry` replay the game from its start, so they aren't moves and take no pebble out of
   a pitcher. The computer predicts afresh for the replay.
