@@ -28,7 +28,19 @@ pub fn review(game: Game, edit solver: Solver) -> List<Text> {
 fn blame(game: Game, mistake: Mistake) -> Text {
   turn = game.turns[mistake.index]
   played = "Move {mistake.index + 1} ({turn.crow.title}, {move_name(turn.move)})"
-  "{played} gave away {board.sips(mistake.sips)}. Best was {move_name(mistake.better)}."
+  loss = board.sips(mistake.sips) + consequence(mistake)
+  "{played} gave away {loss}. Best was {move_name(mistake.better)}."
+}
+
+// Returns no words if the mistake only changed the margin.
+fn consequence(mistake: Mistake) -> Text {
+  before = result_name(mistake.best_lead)
+  after = result_name(mistake.best_lead - mistake.sips)
+  if before == after { "" } else { ", turning {before} into {after}" }
+}
+
+fn result_name(lead: Int) -> Str {
+  if lead > 0 { "a win" } else if lead == 0 { "a draw" } else { "a loss" }
 }
 
 pub fn hint(game: Game, edit solver: Solver) -> Text {

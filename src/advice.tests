@@ -78,8 +78,33 @@ test "a review names the moves that gave away sips, and no others" {
   game.play(:drop(1, 0))
   game.play(:drink(1))
   expect review(game, edit solver) == [
-    "Move 1 (Strong, drop 4 b) gave away 1 sip. Best was drop 1 b.",
+    "Move 1 (Strong, drop 4 b) gave away 1 sip, turning a draw into a loss. Best was drop 1 b.",
     "Move 2 (Strong, drop 1 a) gave away 4 sips. Best was drink b.",
+  ]
+}
+
+test "a review says when a mistake changed its own crow's result, with the head start counted" {
+  (head_start, change) = each(
+    ("long:1", ""),
+    ("long:0", ", turning a win into a draw"),
+    ("strong:1", ", turning a win into a loss"),
+    ("strong:2", ", turning a draw into a loss"),
+    ("strong:3", ""),
+  )
+
+  var solver = Solver.new(), game = Game.new(setup_of("{one_pebble} head-start={head_start}"))
+  game.play(:drop(2, 0))
+  expect review(game, edit solver)
+    == ["Move 1 (Long, drop 2 a) gave away 2 sips{change}. Best was drop 2 b."]
+}
+
+test "the result that a mistake changed counts the sips drunk before it, and none after" {
+  var solver = Solver.new(), game = Game.new(setup_of("pitchers=1x4:2,2x4:3 heap=1,1,2,4"))
+  for move in [Move.drop(2, 1), :drop(1, 1), :drink(0), :drop(1, 1), :drink(1)] { game.play(move) }
+  expect review(game, edit solver) == [
+    "Move 2 (Strong, drop 1 b) gave away 2 sips. Best was drink b.",
+    "Move 3 (Long, drink a) gave away 4 sips, turning a win into a draw. Best was drink b.",
+    "Move 4 (Strong, drop 1 b) gave away 4 sips, turning a draw into a loss. Best was drink b.",
   ]
 }
 

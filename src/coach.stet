@@ -1,7 +1,7 @@
 // Judges moves, for a player who wants to improve.
 import ./contest { final_lead }
 import ./game { Game, Turn }
-import ./position { Move }
+import ./position { Crow, Move }
 import ./solver {
   Solver, is_small, is_within_effort, move_worth, no_move_beats_worth, small_stays_small, worth,
 }
@@ -42,6 +42,13 @@ pub fn judge(turn: Turn, edit solver: Solver) -> Verdict {
   if sips == 0 { :best } else { :gave_away(sips, solver.best_move(before)) }
 }
 
+// Returns the lead that a crow ends with, if all that's played from here is best.
+fn forecast(game: Game, crow: Crow, edit solver: Solver) -> Int {
+  claim result == final_lead(game, crow)
+
+  game.lead(crow) + solver.solve(crow, game.position)
+}
+
 // A best move, and Long's lead at the end of the game if all that's played from here is best.
 pub data Hint { move: Move, long_lead: Int }
 
@@ -57,12 +64,13 @@ pub fn hint(game: Game, edit solver: Solver) -> Hint? {
 
   if not is_small(game.position) { return none }
 
-  long_lead = game.lead(:long) + solver.solve(:long, game.position)
+  long_lead = forecast(game, :long, edit solver)
   Hint { move: solver.best_move(game.position), long_lead }
 }
 
-// `index` is the move's place among the game's turns.
-pub data Mistake { index: Size, sips: Int, better: Move }
+// `index` is the move's place among the game's turns, and `best_lead` is the lead that its crow
+// would have ended with after the better move, if all that followed was best play.
+pub data Mistake { index: Size, sips: Int, better: Move, best_lead: Int }
 
 // The first `unjudged` moves were made in positions that were too large to solve.
 pub data Review { unjudged: Size, mistakes: List<Mistake> }
@@ -92,9 +100,9 @@ pub fn review(game: Game, edit solver: Solver) -> Review {
     cost(game.turn_at(index)) == 0 or any mistake in result.mistakes { mistake.index == index }
   }
 
-  var mistakes = List<Mistake>(), unjudged = 0, position = copy game.setup.position
+  var mistakes = List<Mistake>(), unjudged = 0, replay = Game.new(copy game.setup)
   for index, played in game.turns {
-    invariant position == game.position_after(index)
+    invariant replay.setup == game.setup and replay.turns == game.turns[..index]
 
     // The moves that were too large to judge are just the first ones.
     invariant every at in 0..index {
@@ -107,8 +115,7 @@ pub fn review(game: Game, edit solver: Solver) -> Review {
       unjudged <= mistake.index < index and is_mistake(game, mistake)
     }
 
-    turn = Turn { before: position, move: played.move }
-    position = turn.before.after(turn.move)
+    turn = Turn { before: copy replay.position, move: played.move }
     prove if is_within_effort(turn.before) { is_within_effort(game.position_after(index + 1)) } by {
       small_stays_small(turn.before, turn.move)
     }
@@ -116,8 +123,13 @@ pub fn review(game: Game, edit solver: Solver) -> Review {
     match judge(turn, edit solver) {
       :too_large => unjudged += 1
       :best => {}
-      :gave_away(sips, better) => mistakes.push(Mistake { index, sips, better })
+      :gave_away(sips, better) => {
+        best_lead = forecast(replay, played.crow, edit solver)
+        mistakes.push(Mistake { index, sips, better, best_lead })
+      }
     }
+
+    replay.play(played.move)
   }
 
   Review { unjudged, mistakes }

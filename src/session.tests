@@ -61,7 +61,8 @@ test "a command that only shows something leaves the game alone" {
   var session = opened("pitchers=1x6:3,2x5:4 heap=2", :long)
   _ = session.say("2a")
   before = copy session.contest
-  expect session.say("review") == "Move 1 (Long, drop 2 a) gave away 2 sips. Best was drop 2 b."
+  expect session.say("review")
+    == "Move 1 (Long, drop 2 a) gave away 2 sips, turning a win into a draw. Best was drop 2 b."
   expect session.say("moves") == "drink a   best"
   expect session.say("hint") == "Try drink a. With best play, it's a draw."
   expect session.say(each("handicap", "handicaps")).starts_with("As set up, Long wins by 2 ")
@@ -88,15 +89,19 @@ test "the computer answers a move, and says when a mistake helps it" {
     2. Strong drinks 1 sip from a.
     """)
   expect session.say("board").ends_with("Your move, Long.")
-  expect session.say("a").ends_with(
-    "Game over: it's a draw.\nMove 1 (Long, drop 2 a) gave away 2 sips. Best was drop 2 b."
-  )
+  expect session.say("a").ends_with("""
+    Game over: it's a draw.
+    Move 1 (Long, drop 2 a) gave away 2 sips, turning a win into a draw. Best was drop 2 b.
+    """)
 }
 
 test "a game that's over gets no new prediction" {
   var session = opened("pitchers=1x6:3,1x9:1 heap=1", :long)
   reply = session.say("1b")
-  expect reply.contains("Game over: it's a draw.\nMove 1 (Long, drop 1 b) gave away 1 sip.")
+  expect reply.contains("""
+    Game over: it's a draw.
+    Move 1 (Long, drop 1 b) gave away 1 sip, turning a win into a draw.
+    """)
   expect not reply.contains("I'll")
 }
 
