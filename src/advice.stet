@@ -1,9 +1,11 @@
 // Puts the coach's verdicts into words.
 import ./board
 import ./coach { Mistake, judge }
+import ./explanation { explain }
 import ./game { Game, Turn }
 import ./guess { guess }
 import ./phrases { move_name, outcome }
+import ./position { Crow, Move }
 import ./solver { Solver, is_small }
 
 // Lists each move that gave something away, by its number in the game.
@@ -12,7 +14,11 @@ pub fn review(game: Game, edit solver: Solver) -> List<Text> {
 
   found = coach.review(game, edit solver)
   unjudged = found.unjudged
-  var mistakes = found.mistakes.map(mistake => blame(game, mistake))
+  var mistakes = found.mistakes.map(mistake => {
+    played = game.turns[mistake.index]
+    blame(played.crow, played.move, mistake)
+  })
+
   if unjudged == 0 {
     return if mistakes.is_empty() { ["No move gave away a sip."] } else { mistakes }
   }
@@ -25,11 +31,14 @@ pub fn review(game: Game, edit solver: Solver) -> List<Text> {
   caveat + mistakes
 }
 
-fn blame(game: Game, mistake: Mistake) -> Text {
-  turn = game.turns[mistake.index]
-  played = "Move {mistake.index + 1} ({turn.crow.title}, {move_name(turn.move)})"
+fn move_label(number: Int, crow: Crow, move: Move) -> Text {
+  "Move {number} ({crow.title}, {move_name(move)})"
+}
+
+fn blame(crow: Crow, move: Move, mistake: Mistake) -> Text {
+  label = move_label(mistake.index + 1, crow, move)
   loss = board.sips(mistake.sips) + consequence(mistake)
-  "{played} gave away {loss}. Best was {move_name(mistake.better)}."
+  "{label} gave away {loss}. Best was {move_name(mistake.better)}."
 }
 
 // Returns no words if the mistake only changed the margin.
@@ -70,4 +79,35 @@ pub fn choices(game: Game, edit solver: Solver) -> List<Text> {
 
     "{move_name(move).pad_end(9)} {remark}"
   })
+}
+
+// Explains one of the game's moves, by its number.
+pub fn why(game: Game, number: Int, edit solver: Solver) -> List<Text> {
+  if not (1 <= number <= game.turns.size) { return ["There's no move {number} to explain."] }
+
+  explain_move(game.replayed(number - 1), game.turns[number - 1].move, edit solver)
+}
+
+// Explains a move as the next one of the game `start`.
+fn explain_move(start: Game, move: Move, edit solver: Solver) -> List<Text> {
+  (number, crow) = (start.turns.size + 1, start.position.turn)
+  found = explain(start, move, edit solver) else return ["Move {number} is too large to judge."]
+  told = tell_line(start, found.line)
+  comparison = found.comparison else return ["{move_label(number, crow, move)} was best."] + told
+
+  [blame(crow, move, comparison.mistake)] + told + tell_line(start, comparison.better_line)
+}
+
+// Tells of the moves that lead from `start` to `line`, and of how the game then ends.
+fn tell_line(start: Game, line: Game) -> List<Text> {
+  first = start.turns.size
+  var told: List<Text> = ["After {move_name(line.turns[first].move)}:"]
+  var position = copy start.position
+  for index in first..line.turns.size {
+    turn = Turn { before: position, move: line.turns[index].move }
+    position = turn.before.after(turn.move)
+    told.push("  {index + 1}. {phrases.narration(turn, position)}")
+  }
+
+  told + ["  {board.score_line(line)}", "  With best play, {outcome(line.lead(:long))}."]
 }

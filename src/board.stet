@@ -105,7 +105,7 @@ fn heap_line(position: Position) -> Text {
   "Heap: {parts.join(" and ")}"
 }
 
-fn score_line(game: Game) -> Text {
+pub fn score_line(game: Game) -> Text {
   head_start = game.setup.head_start
   scores = Crow.all.map(crow => {
     has_extra = head_start.crow == crow and head_start.sips > 0

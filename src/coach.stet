@@ -43,7 +43,7 @@ pub fn judge(turn: Turn, edit solver: Solver) -> Verdict {
 }
 
 // Returns the lead that a crow ends with, if all that's played from here is best.
-fn forecast(game: Game, crow: Crow, edit solver: Solver) -> Int {
+pub fn forecast(game: Game, crow: Crow, edit solver: Solver) -> Int {
   claim result == final_lead(game, crow)
 
   game.lead(crow) + solver.solve(crow, game.position)

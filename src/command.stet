@@ -16,6 +16,7 @@ pub type Command =
   | hint
   | choices
   | review
+  | why(number: Int)
   | undo
   | retry(number: Int)
   | list_handicaps
@@ -37,6 +38,7 @@ pub fn parse(line: Str) -> Command? {
     ["hint"] => :hint
     ["moves"] => :choices
     ["review"] => :review
+    ["why", number] => :why(try number.to_int())
     ["undo"] => :undo
     ["retry", number] => :retry(try number.to_int())
     ["handicap"] | ["handicaps"] => :list_handicaps

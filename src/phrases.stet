@@ -24,6 +24,7 @@ pub const help = """
   hint             show a best move
   moves            list your moves, and what each would give away
   review           show which moves so far gave away a sip
+  why 3            show the best play after move 3, and after a better move
   retry 3          replay the game up to move 3, and try something else there
   undo             retry your last move
   handicap         list the fair handicaps for this setup

@@ -54,6 +54,7 @@ pub fn Session.respond(edit self, line: Str) -> List<Text>? {
     :hint => [advice.hint(@contest.game, edit @solver)]
     :choices => advice.choices(@contest.game, edit @solver)
     :review => advice.review(@contest.game, edit @solver)
+    :why(number) => advice.why(@contest.game, number, edit @solver)
     :undo => @undo()
     :retry(number) => @retry(number)
     :list_handicaps => @list_handicaps()

@@ -1,0 +1,123 @@
+// These tests ask `why` as a player does, and read the replies.
+import random
+import ./command { Side }
+import ./samples { setup_of }
+import ./session { Session }
+
+// Returns a session in which these lines have been typed.
+fn after_typing(words: Str, side: Side, lines: [Str]) -> Session {
+  var session = Session.new(setup_of(words), side, random.new(1))
+  _ = session.open()
+  for line in lines { _ = session.reply_to(line) }
+  session
+}
+
+fn Session.reply_to(edit self, line: Str) -> Text {
+  (@respond(line) else panic("it quit")).join("\n")
+}
+
+const porch_after_2b = """
+  After drop 2 b:
+    1. Long drops 2 in b.
+    2. Strong drops 5 in b. Splash! Strong goes again.
+    3. Strong drinks 3 sips from b.
+    4. Long drinks 2 sips from b.
+    5. Strong drops 3 in b.
+    6. Long drinks 1 sip from b.
+    7. Strong drops 1 in a.
+    8. Long drinks 1 sip from a.
+    Sips: Long 4, Strong 3
+    With best play, Long wins by 1.
+  """
+
+const porch_after_3b = """
+  After drop 3 b:
+    1. Long drops 3 in b.
+    2. Strong drops 5 in b. Splash! Strong goes again.
+    3. Strong drinks 4 sips from b.
+    4. Long drinks 2 sips from b.
+    5. Strong drops 2 in b.
+    6. Long drops 1 in a.
+    7. Strong drops 1 in b.
+    8. Long drinks 1 sip from a.
+    Sips: Long 3, Strong 4
+    With best play, Strong wins by 1.
+  """
+
+test "a mistake is shown beside the best move, and a best move by itself" {
+  var session = after_typing("porch", :long, ["3b"])
+  verdict =
+    "Move 1 (Long, drop 3 b) gave away 2 sips, turning a win into a loss. Best was drop 2 b."
+  expect session.reply_to("why 1") == """
+    {verdict}
+    {porch_after_3b}
+    {porch_after_2b}
+    """
+  expect session.reply_to("why 2") == """
+    Move 2 (Strong, drop 5 b) was best.
+    After drop 5 b:
+      2. Strong drops 5 in b. Splash! Strong goes again.
+      3. Strong drinks 4 sips from b.
+      4. Long drinks 2 sips from b.
+      5. Strong drops 2 in b.
+      6. Long drops 1 in a.
+      7. Strong drops 1 in b.
+      8. Long drinks 1 sip from a.
+      Sips: Long 3, Strong 4
+      With best play, Strong wins by 1.
+    """
+  expect session.reply_to("review") == verdict
+  expect session.reply_to("hint") == "Try drink b. With best play, Strong wins by 1."
+}
+
+fn finished_game() -> Session {
+  after_typing("pitchers=1x4:2,2x4:3 heap=1,1,2,4", :both, ["2b", "1b", "a", "1b", "b", "4b"])
+}
+
+test "a line stops at its first move if no drink follows" {
+  var session = finished_game()
+  expect session.reply_to("why 6") == """
+    Move 6 (Strong, drop 4 b) was best.
+    After drop 4 b:
+      6. Strong drops 4 in b.
+      Sips: Long 4, Strong 0
+      With best play, Long wins by 4.
+    """
+}
+
+const with_head_start = "pitchers=1x4:0,2x4:3 heap=1,1,3,4 splash=no head-start=strong:2"
+
+test "a line's sips and result count the head start" {
+  var session = after_typing(with_head_start, :strong, [])
+  expect session.reply_to("why 1") == """
+    Move 1 (Long, drink b) was best.
+    After drink b:
+      1. Long drinks 1 sip from b.
+      2. Strong drops 4 in a.
+      3. Long drops 1 in b.
+      4. Strong drops 3 in b.
+      5. Long drinks 2 sips from b.
+      Sips: Long 3, Strong 0 plus a head start of 2
+      With best play, Long wins by 1.
+    """
+}
+
+test "a move that hasn't been played, or was taken back, isn't explained" {
+  var session = after_typing("porch", :long, [])
+  number = each(0, 1, -1, Int.min_value(), Int.max_value())
+  expect session.reply_to("why {number}") == "There's no move {number} to explain."
+
+  session = finished_game()
+  _ = session.reply_to("retry 2")
+  expect session.reply_to("why 3") == "There's no move 3 to explain."
+}
+
+test "a move is too large to judge if the position before it is" {
+  var session = after_typing("market", :both, ["1a"])
+  expect session.reply_to("why 1") == "Move 1 is too large to judge."
+
+  shrinking = "pitchers=1x6:3,1x6:3,2x5:4,2x6:3,2x4:1,3x4:2 heap=1,2,3,4,5"
+  session = after_typing(shrinking, :both, ["1a", "2b", "b"])
+  expect session.reply_to("why 2") == "Move 2 is too large to judge."
+  expect session.reply_to("why 3").starts_with("Move 3 (Long, drink b) was best.\n")
+}
