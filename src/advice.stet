@@ -1,7 +1,7 @@
 // Puts the coach's verdicts into words.
 import ./board
 import ./coach { Mistake, judge }
-import ./explanation { explain }
+import ./explanation { Difference, explain }
 import ./game { Game, Turn }
 import ./guess { guess }
 import ./phrases { move_name, outcome }
@@ -95,7 +95,10 @@ fn explain_move(start: Game, move: Move, edit solver: Solver) -> List<Text> {
   told = tell_line(start, found.line)
   comparison = found.comparison else return ["{move_label(number, crow, move)} was best."] + told
 
-  [blame(crow, move, comparison.mistake)] + told + tell_line(start, comparison.better_line)
+  [blame(crow, move, comparison.mistake)]
+    + told
+    + tell_line(start, comparison.better_line)
+    + comparison.differences.map(tell_difference)
 }
 
 // Tells of the moves that lead from `start` to `line`, and of how the game then ends.
@@ -110,4 +113,9 @@ fn tell_line(start: Game, line: Game) -> List<Text> {
   }
 
   told + ["  {board.score_line(line)}", "  With best play, {outcome(line.lead(:long))}."]
+}
+
+fn tell_difference(difference: Difference) -> Text {
+  Difference { crow, at, sips, instead_of } = difference
+  "{crow.title} drinks {sips} from {board.letter(at)} instead of {instead_of}."
 }

@@ -1,14 +1,17 @@
 // Shows why a move is good or bad, by playing on from it.
 import ./coach { Mistake, forecast, judge }
-import ./game { Game, Turn }
-import ./position { Move }
+import ./game { Game, Played, Turn }
+import ./position { Crow, Move }
 import ./solver { Solver }
 
 // A line of play is a copy of the game in which more moves have been played.
 pub data Explanation { line: Game, comparison: Comparison? }
 
-// What a move gave away, and the line that follows the better move.
-pub data Comparison { mistake: Mistake, better_line: Game }
+// What a move gave away, the line that follows the better move, and where the two lines differ.
+pub data Comparison { mistake: Mistake, better_line: Game, differences: List<Difference> }
+
+// What a crow drinks from the pitcher `at` in a move's own line, and in that of the better move.
+pub data Difference { crow: Crow, at: Size, sips: Int, instead_of: Int }
 
 // Returns none if the position is too large to solve.
 pub fn explain(start: Game, move: Move, edit solver: Solver) -> Explanation? {
@@ -23,7 +26,10 @@ pub fn explain(start: Game, move: Move, edit solver: Solver) -> Explanation? {
   best_lead = forecast(start, start.position.turn, edit solver)
   mistake = Mistake { index: start.turns.size, sips, better, best_lead }
   better_line = play_on(start, better, edit solver)
-  Explanation { line, comparison: Comparison { mistake, better_line } }
+  first = start.turns.size
+  differences =
+    compare(line.turns[first..], better_line.turns[first..], start.position.pitchers.size)
+  Explanation { line, comparison: Comparison { mistake, better_line, differences } }
 }
 
 // Plays the move and the best ones after it, and stops at the last drink if there is one. The moves
@@ -41,4 +47,25 @@ fn play_on(start: Game, move: Move, edit solver: Solver) -> Game {
   }
 
   line
+}
+
+// Lists the differences by pitcher, with Long's before Strong's.
+fn compare(turns: [Played], better_turns: [Played], pitcher_count: Size) -> List<Difference> {
+  var differences = List<Difference>()
+  for at in 0..pitcher_count {
+    for crow in Crow.all {
+      (sips, instead_of) = (drunk_from(turns, crow, at), drunk_from(better_turns, crow, at))
+      if sips != instead_of { differences.push(Difference { crow, at, sips, instead_of }) }
+    }
+  }
+
+  differences
+}
+
+fn drunk_from(turns: [Played], crow: Crow, at: Size) -> Int {
+  turns.sum(played => if played.crow == crow and played.move == :drink(at) {
+    played.sips
+  } else {
+    0
+  })
 }

@@ -52,6 +52,8 @@ test "a mistake is shown beside the best move, and a best move by itself" {
     {verdict}
     {porch_after_3b}
     {porch_after_2b}
+    Long drinks 2 from b instead of 3.
+    Strong drinks 4 from b instead of 3.
     """
   expect session.reply_to("why 2") == """
     Move 2 (Strong, drop 5 b) was best.
@@ -68,6 +70,41 @@ test "a mistake is shown beside the best move, and a best move by itself" {
     """
   expect session.reply_to("review") == verdict
   expect session.reply_to("hint") == "Try drink b. With best play, Strong wins by 1."
+}
+
+fn game_with_tied_mistakes() -> Session {
+  after_typing("pitchers=1x4:1,2x4:2 heap=2,4,4,4", :both, ["2a", "4b", "a", "b", "4b"])
+}
+
+test "a line tells of skipped turns, and a pitcher that's drunk alike in both isn't listed" {
+  var session = game_with_tied_mistakes()
+  expect session.reply_to("why 2") == """
+    Move 2 (Strong, drop 4 b) gave away 2 sips. Best was drink a.
+    After drop 4 b:
+      2. Strong drops 4 in b. Splash! Strong goes again.
+      3. Strong drinks 2 sips from b.
+      4. Long drinks 1 sip from a.
+      Sips: Long 1, Strong 2
+      With best play, Strong wins by 1.
+    After drink a:
+      2. Strong drinks 1 sip from a. Long has no move, so Strong goes again.
+      3. Strong drops 4 in b. Splash! Strong goes again.
+      4. Strong drinks 2 sips from b. Long has no move, so Strong goes again.
+      Sips: Long 0, Strong 3
+      With best play, Strong wins by 3.
+    Long drinks 1 from a instead of 0.
+    Strong drinks 0 from a instead of 1.
+    """
+}
+
+test "the differences leave out what was drunk before the move" {
+  var session = after_typing("pitchers=2x5:5 heap=1,2", :both, ["a", "1a", "2a"])
+  expect session.reply_to("why 3").ends_with("""
+      Sips: Long 4, Strong 0
+      With best play, Long wins by 4.
+    Long drinks 2 from a instead of 3.
+    Strong drinks 1 from a instead of 0.
+    """)
 }
 
 fn finished_game() -> Session {
