@@ -1,12 +1,19 @@
 // Puts the coach's verdicts into words.
 import ./board
 import ./coach { Mistake, judge }
+import ./command { Question }
 import ./explanation { Difference, explain }
 import ./game { Game, Turn }
 import ./guess { guess }
 import ./phrases { move_name, outcome }
 import ./position { Crow, Move }
 import ./solver { Solver, is_small }
+
+// A move that's only been typed is spoken of as one that might be played.
+table Mood | gave: Str    | was: Str {
+  played   | "gave"       | "was"
+  typed    | "would give" | "would be"
+}
 
 // Lists each move that gave something away, by its number in the game.
 pub fn review(game: Game, edit solver: Solver) -> List<Text> {
@@ -16,7 +23,7 @@ pub fn review(game: Game, edit solver: Solver) -> List<Text> {
   unjudged = found.unjudged
   var mistakes = found.mistakes.map(mistake => {
     played = game.turns[mistake.index]
-    blame(played.crow, played.move, mistake)
+    blame(played.crow, played.move, mistake, :played)
   })
 
   if unjudged == 0 {
@@ -35,10 +42,10 @@ fn move_label(number: Int, crow: Crow, move: Move) -> Text {
   "Move {number} ({crow.title}, {move_name(move)})"
 }
 
-fn blame(crow: Crow, move: Move, mistake: Mistake) -> Text {
+fn blame(crow: Crow, move: Move, mistake: Mistake, mood: Mood) -> Text {
   label = move_label(mistake.index + 1, crow, move)
   loss = board.sips(mistake.sips) + consequence(mistake)
-  "{label} gave away {loss}. Best was {move_name(mistake.better)}."
+  "{label} {mood.gave} away {loss}. Best {mood.was} {move_name(mistake.better)}."
 }
 
 // Returns no words if the mistake only changed the margin.
@@ -81,21 +88,29 @@ pub fn choices(game: Game, edit solver: Solver) -> List<Text> {
   })
 }
 
-// Explains one of the game's moves, by its number.
-pub fn why(game: Game, number: Int, edit solver: Solver) -> List<Text> {
-  if not (1 <= number <= game.turns.size) { return ["There's no move {number} to explain."] }
-
-  explain_move(game.replayed(number - 1), game.turns[number - 1].move, edit solver)
+pub fn why(game: Game, question: Question, edit solver: Solver) -> List<Text> {
+  match question {
+    :played(number) | :in_place_of(_, number) if not (1 <= number <= game.turns.size) => [
+      "There's no move {number} to explain.",
+    ]
+    :played(number) =>
+      explain_move(game.replayed(number - 1), game.turns[number - 1].move, :played, edit solver)
+    :in_place_of(move, number) => explain_move(game.replayed(number - 1), move, :typed, edit solver)
+    :now(move) => explain_move(game, move, :typed, edit solver)
+  }
 }
 
 // Explains a move as the next one of the game `start`.
-fn explain_move(start: Game, move: Move, edit solver: Solver) -> List<Text> {
+fn explain_move(start: Game, move: Move, mood: Mood, edit solver: Solver) -> List<Text> {
+  if phrases.objection(start.position, move) is some(reason) { return [reason] }
+
   (number, crow) = (start.turns.size + 1, start.position.turn)
   found = explain(start, move, edit solver) else return ["Move {number} is too large to judge."]
   told = tell_line(start, found.line)
-  comparison = found.comparison else return ["{move_label(number, crow, move)} was best."] + told
+  comparison =
+    found.comparison else return ["{move_label(number, crow, move)} {mood.was} best."] + told
 
-  [blame(crow, move, comparison.mistake)]
+  [blame(crow, move, comparison.mistake, mood)]
     + told
     + tell_line(start, comparison.better_line)
     + comparison.differences.map(tell_difference)

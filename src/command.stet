@@ -9,6 +9,10 @@ pub table Side | computer: Crow? {
   both         | none
 }
 
+// What `why` asks about: a move that was played, one that could be played now, or one in the place
+// of a move that was played.
+pub type Question = played(number: Int) | now(Move) | in_place_of(Move, number: Int)
+
 pub type Command =
   | move(Move)
   | new_game(words: Text)
@@ -16,7 +20,7 @@ pub type Command =
   | hint
   | choices
   | review
-  | why(number: Int)
+  | why(Question)
   | undo
   | retry(number: Int)
   | list_handicaps
@@ -38,7 +42,7 @@ pub fn parse(line: Str) -> Command? {
     ["hint"] => :hint
     ["moves"] => :choices
     ["review"] => :review
-    ["why", number] => :why(try number.to_int())
+    ["why", ..] => :why(try parse_question(words[1..]))
     ["undo"] => :undo
     ["retry", number] => :retry(try number.to_int())
     ["handicap"] | ["handicaps"] => :list_handicaps
@@ -48,6 +52,14 @@ pub fn parse(line: Str) -> Command? {
     ["help"] | ["?"] => :help
     ["quit"] | ["exit"] => :quit
     else => :move(try parse_move(words))
+  }
+}
+
+fn parse_question(words: [Str]) -> Question? {
+  match words {
+    [word] if word.to_int() is some(number) => :played(number)
+    [.., "at", number] => :in_place_of(try parse_move(words[..words.size - 2]), try number.to_int())
+    else => :now(try parse_move(words))
   }
 }
 

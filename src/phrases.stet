@@ -25,6 +25,8 @@ pub const help = """
   moves            list your moves, and what each would give away
   review           show which moves so far gave away a sip
   why 3            show the best play after move 3, and after a better move
+  why 2b           the same for a move that could be played now
+  why 2b at 3      the same for that move in place of move 3
   retry 3          replay the game up to move 3, and try something else there
   undo             retry your last move
   handicap         list the fair handicaps for this setup
@@ -61,7 +63,15 @@ pub fn narration(turn: Turn, after: Position) -> Text {
   "{action} {crow.rival().title} has no move, so {crow.title} goes again."
 }
 
-pub fn refusal(position: Position, move: Move, reason: Refusal) -> Text {
+// Says why a typed move can't be played, or returns none if it can.
+pub fn objection(position: Position, move: Move) -> Text? {
+  claim (result is none) == position.allows(move)
+
+  if position.is_over() { return game_is_over }
+  refusal(position, move, try position.refusal(position.turn, move))
+}
+
+fn refusal(position: Position, move: Move, reason: Refusal) -> Text {
   crow = position.turn
   name = letter(move.pitcher())
   match reason {

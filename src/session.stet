@@ -54,7 +54,7 @@ pub fn Session.respond(edit self, line: Str) -> List<Text>? {
     :hint => [advice.hint(@contest.game, edit @solver)]
     :choices => advice.choices(@contest.game, edit @solver)
     :review => advice.review(@contest.game, edit @solver)
-    :why(number) => advice.why(@contest.game, number, edit @solver)
+    :why(question) => advice.why(@contest.game, question, edit @solver)
     :undo => @undo()
     :retry(number) => @retry(number)
     :list_handicaps => @list_handicaps()
@@ -154,10 +154,7 @@ fn Session.play(edit self, move: Move) -> List<Text> {
   }
 
   position = @contest.game.position
-  if position.is_over() { return [phrases.game_is_over] }
-  if position.refusal(position.turn, move) is some(reason) {
-    return [phrases.refusal(position, move, reason)]
-  }
+  if phrases.objection(position, move) is some(reason) { return [reason] }
 
   earlier = @contest.prediction
 

@@ -44,6 +44,25 @@ const porch_after_3b = """
     With best play, Strong wins by 1.
   """
 
+fn porch_after_2a(head_start: Str, outcome: Str) -> Text {
+  """
+    After drop 2 a:
+      1. Long drops 2 in a.
+      2. Strong drinks 1 sip from a.
+      3. Long drinks 1 sip from a.
+      4. Strong drops 3 in b.
+      5. Long drinks 1 sip from b.
+      6. Strong drops 1 in b.
+      7. Long drinks 1 sip from b.
+      8. Strong drops 1 in b.
+      9. Long drinks 1 sip from b.
+      10. Strong drops 5 in b. Splash! Strong goes again.
+      11. Strong drinks 3 sips from b.
+      Sips: Long 4, Strong 4{head_start}
+      With best play, {outcome}.
+    """
+}
+
 test "a mistake is shown beside the best move, and a best move by itself" {
   var session = after_typing("porch", :long, ["3b"])
   verdict =
@@ -70,6 +89,29 @@ test "a mistake is shown beside the best move, and a best move by itself" {
     """
   expect session.reply_to("review") == verdict
   expect session.reply_to("hint") == "Try drink b. With best play, Strong wins by 1."
+}
+
+test "a move that could be played now is explained, and not played" {
+  var session = after_typing("porch", :long, [])
+  expect session.reply_to("why 2b") == "Move 1 (Long, drop 2 b) would be best.\n{porch_after_2b}"
+  expect session.reply_to("WHY drop 2 in a") == """
+    Move 1 (Long, drop 2 a) would give away 1 sip, turning a win into a draw. Best would be drop 2 b.
+    {porch_after_2a("", "it's a draw")}
+    {porch_after_2b}
+    Strong drinks 1 from a instead of 0.
+    """
+  expect session.reply_to("why 3 b") == """
+    Move 1 (Long, drop 3 b) would give away 2 sips, turning a win into a loss. Best would be drop 2 b.
+    {porch_after_3b}
+    {porch_after_2b}
+    Long drinks 2 from b instead of 3.
+    Strong drinks 4 from b instead of 3.
+    """
+  expect session.reply_to("2b").starts_with("""
+    1. Long drops 2 in b.
+    2. Strong drops 5 in b. Splash! Strong goes again.
+    3. Strong drinks 3 sips from b.
+    """)
 }
 
 fn game_with_tied_mistakes() -> Session {
@@ -122,6 +164,21 @@ test "a line stops at its first move if no drink follows" {
     """
 }
 
+test "a typed move can stand in for one that was played" {
+  var session = finished_game()
+  expect session.reply_to("why b at 3") == """
+    Move 3 (Long, drink b) would be best.
+    After drink b:
+      3. Long drinks 3 sips from b.
+      4. Strong drops 4 in b. Splash! Strong goes again.
+      5. Strong drops 1 in b.
+      6. Long drinks 1 sip from a.
+      Sips: Long 4, Strong 0
+      With best play, Long wins by 4.
+    """
+  expect session.reply_to("why a at 3").starts_with("Move 3 (Long, drink a) would give away 4 sips")
+}
+
 const with_head_start = "pitchers=1x4:0,2x4:3 heap=1,1,3,4 splash=no head-start=strong:2"
 
 test "a line's sips and result count the head start" {
@@ -139,12 +196,48 @@ test "a line's sips and result count the head start" {
     """
 }
 
+test "each of several best moves gets its own line" {
+  var session = after_typing(with_head_start, :strong, [])
+  expect session.reply_to("why 4b") == """
+    Move 2 (Strong, drop 4 b) would be best.
+    After drop 4 b:
+      2. Strong drops 4 in b.
+      3. Long drinks 2 sips from b.
+      Sips: Long 3, Strong 0 plus a head start of 2
+      With best play, Long wins by 1.
+    """
+  expect session.reply_to("why 3 a") == """
+    Move 2 (Strong, drop 3 a) would be best.
+    After drop 3 a:
+      2. Strong drops 3 in a.
+      3. Long drops 1 in a.
+      4. Strong drops 4 in b.
+      5. Long drinks 2 sips from b.
+      Sips: Long 3, Strong 0 plus a head start of 2
+      With best play, Long wins by 1.
+    """
+}
+
+test "a typed move is refused as it would be if it were played there" {
+  var session = after_typing("porch", :long, [])
+  expect session.reply_to("why b") == "Long can't reach any water in b."
+  expect session.reply_to("why 2c") == "There's no pitcher c."
+  expect session.reply_to(each("why not", "why 2b at"))
+    == "I don't understand that. Type help for the commands."
+
+  session = finished_game()
+  expect session.reply_to("why 4b at 3") == "Long can't lift more than 3."
+  expect session.reply_to("why a") == "The game is over. Type new for another."
+}
+
 test "a move that hasn't been played, or was taken back, isn't explained" {
   var session = after_typing("porch", :long, [])
   number = each(0, 1, -1, Int.min_value(), Int.max_value())
   expect session.reply_to("why {number}") == "There's no move {number} to explain."
+  expect session.reply_to("why 5a at {number}") == "There's no move {number} to explain."
 
   session = finished_game()
+  expect session.reply_to("why 1a at 7") == "There's no move 7 to explain."
   _ = session.reply_to("retry 2")
   expect session.reply_to("why 3") == "There's no move 3 to explain."
 }
@@ -152,6 +245,9 @@ test "a move that hasn't been played, or was taken back, isn't explained" {
 test "a move is too large to judge if the position before it is" {
   var session = after_typing("market", :both, ["1a"])
   expect session.reply_to("why 1") == "Move 1 is too large to judge."
+  expect session.reply_to("why 1b") == "Move 2 is too large to judge."
+  expect session.reply_to("why 1b at 1") == "Move 1 is too large to judge."
+  expect session.reply_to("why 9b") == "The heap has no pebble of that size."
 
   shrinking = "pitchers=1x6:3,1x6:3,2x5:4,2x6:3,2x4:1,3x4:2 heap=1,2,3,4,5"
   session = after_typing(shrinking, :both, ["1a", "2b", "b"])
