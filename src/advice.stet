@@ -1,6 +1,6 @@
 // Puts the coach's verdicts into words.
 import ./board
-import ./coach { Mistake, judge }
+import ./coach { Mistake, Review, judge }
 import ./command { Question }
 import ./explanation { Difference, explain }
 import ./game { Game, Turn }
@@ -17,14 +17,21 @@ table Mood | gave: Str    | was: Str {
 
 // Lists each move that gave something away, by its number in the game.
 pub fn review(game: Game, edit solver: Solver) -> List<Text> {
+  tell_review(game, coach.review(game, edit solver))
+}
+
+fn tell_review(game: Game, found: Review) -> List<Text> {
   if game.turns.is_empty() { return ["There are no moves to review yet."] }
 
-  found = coach.review(game, edit solver)
   unjudged = found.unjudged
   var mistakes = found.mistakes.map(mistake => {
     played = game.turns[mistake.index]
     blame(played.crow, played.move, mistake, :played)
   })
+
+  if found.worst() is some(worst) {
+    mistakes.push("Type why {worst.index + 1} to see the worst.")
+  }
 
   if unjudged == 0 {
     return if mistakes.is_empty() { ["No move gave away a sip."] } else { mistakes }
@@ -90,6 +97,11 @@ pub fn choices(game: Game, edit solver: Solver) -> List<Text> {
 
 pub fn why(game: Game, question: Question, edit solver: Solver) -> List<Text> {
   match question {
+    :worst => {
+      found = coach.review(game, edit solver)
+      worst = found.worst() else return tell_review(game, found)
+      why(game, :played(worst.index + 1), edit solver)
+    }
     :played(number) | :in_place_of(_, number) if not (1 <= number <= game.turns.size) => [
       "There's no move {number} to explain.",
     ]

@@ -80,6 +80,7 @@ test "a review names the moves that gave away sips, and no others" {
   expect review(game, edit solver) == [
     "Move 1 (Strong, drop 4 b) gave away 1 sip, turning a draw into a loss. Best was drop 1 b.",
     "Move 2 (Strong, drop 1 a) gave away 4 sips. Best was drink b.",
+    "Type why 2 to see the worst.",
   ]
 }
 
@@ -94,8 +95,10 @@ test "a review says when a mistake changed its own crow's result, with the head 
 
   var solver = Solver.new(), game = Game.new(setup_of("{one_pebble} head-start={head_start}"))
   game.play(:drop(2, 0))
-  expect review(game, edit solver)
-    == ["Move 1 (Long, drop 2 a) gave away 2 sips{change}. Best was drop 2 b."]
+  expect review(game, edit solver) == [
+    "Move 1 (Long, drop 2 a) gave away 2 sips{change}. Best was drop 2 b.",
+    "Type why 1 to see the worst.",
+  ]
 }
 
 test "the result that a mistake changed counts the sips drunk before it, and none after" {
@@ -105,6 +108,7 @@ test "the result that a mistake changed counts the sips drunk before it, and non
     "Move 2 (Strong, drop 1 b) gave away 2 sips. Best was drink b.",
     "Move 3 (Long, drink a) gave away 4 sips, turning a win into a draw. Best was drink b.",
     "Move 4 (Strong, drop 1 b) gave away 4 sips, turning a draw into a loss. Best was drink b.",
+    "Type why 3 to see the worst.",
   ]
 }
 
@@ -127,6 +131,9 @@ test "a review judges the moves after a large game has become small" {
 
   game = game.replayed(2)
   game.play(:drop(3, 3))
-  expect review(game, edit solver)
-    == [caveat, "Move 3 (Long, drop 3 d) gave away 2 sips. Best was drink a."]
+  expect review(game, edit solver) == [
+    caveat,
+    "Move 3 (Long, drop 3 d) gave away 2 sips. Best was drink a.",
+    "Type why 3 to see the worst.",
+  ]
 }

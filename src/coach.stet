@@ -75,6 +75,11 @@ pub data Mistake { index: Size, sips: Int, better: Move, best_lead: Int }
 // The first `unjudged` moves were made in positions that were too large to solve.
 pub data Review { unjudged: Size, mistakes: List<Mistake> }
 
+// Returns the mistake that gave away most, and the earliest on a tie.
+pub fn Review.worst(self) -> Mistake? {
+  @mistakes.min_by(mistake => (-mistake.sips, mistake.index))
+}
+
 pub spec fn is_mistake(game: Game, mistake: Mistake) -> Bool {
   if mistake.index >= game.turns.size { return false }
 

@@ -9,9 +9,9 @@ pub table Side | computer: Crow? {
   both         | none
 }
 
-// What `why` asks about: a move that was played, one that could be played now, or one in the place
-// of a move that was played.
-pub type Question = played(number: Int) | now(Move) | in_place_of(Move, number: Int)
+// What `why` asks about: the worst move so far, a move that was played, one that could be played
+// now, or one in the place of a move that was played.
+pub type Question = worst | played(number: Int) | now(Move) | in_place_of(Move, number: Int)
 
 pub type Command =
   | move(Move)
@@ -57,6 +57,7 @@ pub fn parse(line: Str) -> Command? {
 
 fn parse_question(words: [Str]) -> Question? {
   match words {
+    [] => :worst
     [word] if word.to_int() is some(number) => :played(number)
     [.., "at", number] => :in_place_of(try parse_move(words[..words.size - 2]), try number.to_int())
     else => :now(try parse_move(words))

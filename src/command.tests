@@ -17,6 +17,7 @@ test "why takes a move's number, any way of typing a move, or both" {
     ("Z", :drink(25)),
   )
 
+  expect parse("why") == :why(:worst)
   expect parse("why 12") == :why(:played(12))
   expect parse("WHY {typed}") == :why(:now(move))
   expect parse("why {typed} AT 3") == :why(:in_place_of(move, 3))

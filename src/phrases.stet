@@ -24,7 +24,8 @@ pub const help = """
   hint             show a best move
   moves            list your moves, and what each would give away
   review           show which moves so far gave away a sip
-  why 3            show the best play after move 3, and after a better move
+  why              show the best play after the worst move, and after a better one
+  why 3            the same for move 3
   why 2b           the same for a move that could be played now
   why 2b at 3      the same for that move in place of move 3
   retry 3          replay the game up to move 3, and try something else there

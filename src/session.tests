@@ -61,8 +61,10 @@ test "a command that only shows something leaves the game alone" {
   var session = opened("pitchers=1x6:3,2x5:4 heap=2", :long)
   _ = session.say("2a")
   before = copy session.contest
-  expect session.say("review")
-    == "Move 1 (Long, drop 2 a) gave away 2 sips, turning a win into a draw. Best was drop 2 b."
+  expect session.say("review") == """
+    Move 1 (Long, drop 2 a) gave away 2 sips, turning a win into a draw. Best was drop 2 b.
+    Type why 1 to see the worst.
+    """
   expect session.say("moves") == "drink a   best"
   expect session.say("hint") == "Try drink a. With best play, it's a draw."
   expect session.say(each("handicap", "handicaps")).starts_with("As set up, Long wins by 2 ")
@@ -92,6 +94,7 @@ test "the computer answers a move, and says when a mistake helps it" {
   expect session.say("a").ends_with("""
     Game over: it's a draw.
     Move 1 (Long, drop 2 a) gave away 2 sips, turning a win into a draw. Best was drop 2 b.
+    Type why 1 to see the worst.
     """)
 }
 

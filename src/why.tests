@@ -16,19 +16,21 @@ fn Session.reply_to(edit self, line: Str) -> Text {
   (@respond(line) else panic("it quit")).join("\n")
 }
 
-const porch_after_2b = """
-  After drop 2 b:
-    1. Long drops 2 in b.
-    2. Strong drops 5 in b. Splash! Strong goes again.
-    3. Strong drinks 3 sips from b.
-    4. Long drinks 2 sips from b.
-    5. Strong drops 3 in b.
-    6. Long drinks 1 sip from b.
-    7. Strong drops 1 in a.
-    8. Long drinks 1 sip from a.
-    Sips: Long 4, Strong 3
-    With best play, Long wins by 1.
+fn porch_after_2b(head_start: Str = "", outcome: Str = "Long wins by 1") -> Text {
   """
+    After drop 2 b:
+      1. Long drops 2 in b.
+      2. Strong drops 5 in b. Splash! Strong goes again.
+      3. Strong drinks 3 sips from b.
+      4. Long drinks 2 sips from b.
+      5. Strong drops 3 in b.
+      6. Long drinks 1 sip from b.
+      7. Strong drops 1 in a.
+      8. Long drinks 1 sip from a.
+      Sips: Long 4, Strong 3{head_start}
+      With best play, {outcome}.
+    """
+}
 
 const porch_after_3b = """
   After drop 3 b:
@@ -44,7 +46,7 @@ const porch_after_3b = """
     With best play, Strong wins by 1.
   """
 
-fn porch_after_2a(head_start: Str, outcome: Str) -> Text {
+fn porch_after_2a(head_start: Str = "", outcome: Str = "it's a draw") -> Text {
   """
     After drop 2 a:
       1. Long drops 2 in a.
@@ -70,7 +72,7 @@ test "a mistake is shown beside the best move, and a best move by itself" {
   expect session.reply_to("why 1") == """
     {verdict}
     {porch_after_3b}
-    {porch_after_2b}
+    {porch_after_2b()}
     Long drinks 2 from b instead of 3.
     Strong drinks 4 from b instead of 3.
     """
@@ -87,23 +89,23 @@ test "a mistake is shown beside the best move, and a best move by itself" {
       Sips: Long 3, Strong 4
       With best play, Strong wins by 1.
     """
-  expect session.reply_to("review") == verdict
+  expect session.reply_to("review") == "{verdict}\nType why 1 to see the worst."
   expect session.reply_to("hint") == "Try drink b. With best play, Strong wins by 1."
 }
 
 test "a move that could be played now is explained, and not played" {
   var session = after_typing("porch", :long, [])
-  expect session.reply_to("why 2b") == "Move 1 (Long, drop 2 b) would be best.\n{porch_after_2b}"
+  expect session.reply_to("why 2b") == "Move 1 (Long, drop 2 b) would be best.\n{porch_after_2b()}"
   expect session.reply_to("WHY drop 2 in a") == """
     Move 1 (Long, drop 2 a) would give away 1 sip, turning a win into a draw. Best would be drop 2 b.
-    {porch_after_2a("", "it's a draw")}
-    {porch_after_2b}
+    {porch_after_2a()}
+    {porch_after_2b()}
     Strong drinks 1 from a instead of 0.
     """
   expect session.reply_to("why 3 b") == """
     Move 1 (Long, drop 3 b) would give away 2 sips, turning a win into a loss. Best would be drop 2 b.
     {porch_after_3b}
-    {porch_after_2b}
+    {porch_after_2b()}
     Long drinks 2 from b instead of 3.
     Strong drinks 4 from b instead of 3.
     """
@@ -136,6 +138,45 @@ test "a line tells of skipped turns, and a pitcher that's drunk alike in both is
       With best play, Strong wins by 3.
     Long drinks 1 from a instead of 0.
     Strong drinks 0 from a instead of 1.
+    """
+}
+
+test "why alone explains the move that gave away most, and the earliest on a tie" {
+  var session = game_with_tied_mistakes()
+  expect session.reply_to("review") == """
+    Move 1 (Long, drop 2 a) gave away 1 sip. Best was drop 2 b.
+    Move 2 (Strong, drop 4 b) gave away 2 sips. Best was drink a.
+    Move 3 (Strong, drink a) gave away 2 sips, turning a win into a loss. Best was drink b.
+    Type why 2 to see the worst.
+    """
+  expect session.reply_to("why") == session.reply_to("why 2")
+}
+
+test "why alone prints the review if no move is blamed" {
+  var session = after_typing("porch", :long, [])
+  expect session.reply_to("why") == "There are no moves to review yet."
+
+  session = finished_game()
+  _ = session.reply_to("retry 2")
+  expect session.reply_to("why") == "No move gave away a sip."
+
+  session = after_typing("market", :both, ["1a"])
+  expect session.reply_to("why") == "Up to move 1, the game was too large to judge."
+}
+
+test "a handicap counts in the results, and is still in play afterward" {
+  var session = after_typing("porch", :long, ["handicap 1", "2a"])
+  expect session.reply_to("why") == """
+    Move 1 (Long, drop 2 a) gave away 1 sip, turning a draw into a loss. Best was drop 2 b.
+    {porch_after_2a(" plus a head start of 1", "Strong wins by 1")}
+    {porch_after_2b(" plus a head start of 1", "it's a draw")}
+    Strong drinks 1 from a instead of 0.
+    """
+  expect session.reply_to("handicap") == """
+    Handicap 1 is in play, so best play is a draw.
+    Without it, Long wins by 1 with best play. Any one of these alone makes it a draw:
+      handicap 1: Strong gets a head start of 1 sip.
+      handicap 2: A pebble of size 5 is added to the heap.
     """
 }
 
