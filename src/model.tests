@@ -1,16 +1,19 @@
 // A slow, plain model of best play, written from the rules as README.md words them. It reads a
 // position's fields, and calls none of the game's code.
-import ./position { Crow, Position }
+import ./position { Crow, Move, Position }
 
 fn other(crow: Crow) -> Crow {
   if crow == :long { :strong } else { :long }
 }
 
-// Lists each thing that the crow could do, as the sips that it drinks and the position after it.
-fn options(position: Position, crow: Crow) -> List<(Int, Position)> {
+// A move, the sips that it drinks and the position after it, with the turn given to whoever is due.
+pub data Step { crow: Crow, move: Move, sips: Int, next: Position }
+
+// Lists each thing that the crow could do.
+fn options(position: Position, crow: Crow) -> List<Step> {
   rules = position.rules
   (own, rival) = if crow == :long { (rules.long, rules.strong) } else { (rules.strong, rules.long) }
-  var found = List<(Int, Position)>()
+  var found = List<Step>()
   for at, pitcher in position.pitchers {
     var sips = 0
     for cell in pitcher.stones..pitcher.stones + pitcher.water {
@@ -20,7 +23,7 @@ fn options(position: Position, crow: Crow) -> List<(Int, Position)> {
     if sips > 0 {
       var next = Position { ..position, turn: other(crow) }
       next.pitchers[at].water -= sips
-      found.push((sips, next))
+      found.push(Step { crow, move: :drink(at), sips, next })
     }
 
     for index, pebble in position.heap {
@@ -31,7 +34,7 @@ fn options(position: Position, crow: Crow) -> List<(Int, Position)> {
       var next = Position { ..position, turn: if goes_again { crow } else { other(crow) } }
       next.pitchers[at].stones += pebble
       _ = next.heap.remove(index)
-      found.push((0, next))
+      found.push(Step { crow, move: :drop(pebble, at), sips: 0, next })
     }
   }
 
@@ -41,13 +44,40 @@ fn options(position: Position, crow: Crow) -> List<(Int, Position)> {
 // Returns how many more sips Long drinks than Strong from here on. It tries every line of play.
 pub fn long_gain(position: Position) -> Int {
   for crow in [position.turn, other(position.turn)] {
-    outcomes = options(position, crow).map(((sips, next)) => {
-      long_gain(next) + if crow == :long { sips } else { -sips }
-    })
-
+    outcomes = options(position, crow).map(step => step.long_gain())
     best = if crow == :long { outcomes.min_by(gain => -gain) } else { outcomes.min() }
     if best is some(gain) { return gain }
   }
 
   0
+}
+
+// The same from this step on, with its own sips counted.
+pub fn Step.long_gain(self) -> Int {
+  long_gain(@next) + if @crow == :long { @sips } else { -@sips }
+}
+
+// Lists the options of the crow that moves next, in the order of `moves`: drinks and then drops,
+// the largest first, and each by pitcher.
+pub fn steps(position: Position) -> List<Step> {
+  var found = options(position, position.turn)
+  if found.is_empty() { found = options(position, other(position.turn)) }
+  found.sorted_by(step => match step.move {
+    :drink(at) => (0, 0, at)
+    :drop(pebble, at) => (1, -pebble, at)
+  })
+}
+
+// Returns the first of the best steps, or none if the game is over.
+pub fn best_step(position: Position) -> Step? {
+  gain = long_gain(position)
+  steps(position).filter(step => step.long_gain() == gain).first()
+}
+
+// Returns the step and the best play that follows, up to the last drink.
+pub fn line_after(first: Step) -> List<Step> {
+  var line: List<Step> = [first]
+  while best_step(line[line.size - 1].next) is some(step) { line.push(step) }
+  while line.size > 1 and line[line.size - 1].sips == 0 { _ = line.pop() }
+  line
 }
