@@ -2,7 +2,7 @@
 import ./board
 import ./coach { Mistake, Review, judge }
 import ./command { Question }
-import ./explanation { Difference, explain }
+import ./explanation { Difference, Line, explain }
 import ./game { Game, Turn }
 import ./guess { guess }
 import ./phrases { move_name, outcome }
@@ -128,18 +128,17 @@ fn explain_move(start: Game, move: Move, mood: Mood, edit solver: Solver) -> Lis
     + comparison.differences.map(tell_difference)
 }
 
-// Tells of the moves that lead from `start` to `line`, and of how the game then ends.
-fn tell_line(start: Game, line: Game) -> List<Text> {
-  first = start.turns.size
-  var told: List<Text> = ["After {move_name(line.turns[first].move)}:"]
+// Tells of a line of play that goes on from `start`, and of how the game then ends.
+fn tell_line(start: Game, line: Line) -> List<Text> {
+  var told: List<Text> = ["After {move_name(line.shown[0].move)}:"]
   var position = copy start.position
-  for index in first..line.turns.size {
-    turn = Turn { before: position, move: line.turns[index].move }
+  for index, played in line.shown {
+    turn = Turn { before: position, move: played.move }
     position = turn.before.after(turn.move)
-    told.push("  {index + 1}. {phrases.narration(turn, position)}")
+    told.push("  {start.turns.size + index + 1}. {phrases.narration(turn, position)}")
   }
 
-  told + ["  {board.score_line(line)}", "  With best play, {outcome(line.lead(:long))}."]
+  told + ["  {board.score_line(line.end)}", "  With best play, {outcome(line.end.lead(:long))}."]
 }
 
 fn tell_difference(difference: Difference) -> Text {

@@ -4,11 +4,14 @@ import ./game { Game, Played, Turn }
 import ./position { Crow, Move }
 import ./solver { Solver }
 
-// A line of play is a copy of the game in which more moves have been played.
-pub data Explanation { line: Game, comparison: Comparison? }
+// `end` is the game as it finishes, if only best play follows the first of the `shown` moves. Those
+// stop at the last drink, so the score at the end is also the one that they reach.
+pub data Line { shown: List<Played>, end: Game }
+
+pub data Explanation { line: Line, comparison: Comparison? }
 
 // What a move gave away, the line that follows the better move, and where the two lines differ.
-pub data Comparison { mistake: Mistake, better_line: Game, differences: List<Difference> }
+pub data Comparison { mistake: Mistake, better_line: Line, differences: List<Difference> }
 
 // What a crow drinks from the pitcher `at` in a move's own line, and in that of the better move.
 pub data Difference { crow: Crow, at: Size, sips: Int, instead_of: Int }
@@ -26,27 +29,29 @@ pub fn explain(start: Game, move: Move, edit solver: Solver) -> Explanation? {
   best_lead = forecast(start, start.position.turn, edit solver)
   mistake = Mistake { index: start.turns.size, sips, better, best_lead }
   better_line = play_on(start, better, edit solver)
-  first = start.turns.size
-  differences =
-    compare(line.turns[first..], better_line.turns[first..], start.position.pitchers.size)
+  differences = compare(line.shown, better_line.shown, start.position.pitchers.size)
   Explanation { line, comparison: Comparison { mistake, better_line, differences } }
 }
 
-// Plays the move and the best ones after it, and stops at the last drink if there is one. The moves
-// that are left out drink nothing, so the score is already the final one.
-fn play_on(start: Game, move: Move, edit solver: Solver) -> Game {
+fn play_on(start: Game, move: Move, edit solver: Solver) -> Line {
   require start.position.allows(move)
 
-  var game = copy start
-  game.play(move)
-  var line = copy game
-  while not game.position.is_over() {
-    next = solver.best_move(game.position)
-    game.play(next)
-    if next is :drink(_) { line = copy game }
+  var end = copy start
+  end.play(move)
+  while not end.position.is_over() {
+    // allow(slow-guard): it's one check of a move, after a whole search.
+    end.play(solver.best_move(end.position))
   }
 
-  line
+  Line { shown: to_last_drink(end.turns[start.turns.size..]), end }
+}
+
+// Keeps the first move even if nothing is drunk.
+fn to_last_drink(turns: [Played]) -> List<Played> {
+  require not turns.is_empty()
+
+  last = turns.find_last_where(played => played.move is :drink(_)) else 0
+  copy turns[..last + 1]
 }
 
 // Lists the differences by pitcher, with Long's before Strong's.
