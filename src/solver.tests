@@ -36,7 +36,7 @@ test "a position is large if it has many pebbles or many pitchers" {
   expect not is_small(Position { ..two_pitchers(), heap: List.filled_by(12, i => i + 1) })
   expect not is_small(Position { ..two_pitchers(), heap: List.filled(each(90, 100_000), 1) })
 
-  row = List.filled(26, Pitcher { width: 1, height: 1, water: 1 })
+  row = List.filled(each(12, 26), Pitcher { width: 1, height: 1, water: 1 })
   expect not is_small(Position { ..two_pitchers(), pitchers: row, heap: [] })
 }
 

@@ -39,8 +39,10 @@ def commas(items):
 
 def test_much_water():
     heap = [1] * 16 + [2] * 5 + [3] * 2 + [4] * 3 + [5] * 9
-    output = run(f"pitchers=1000x1000:987000 heap={commas(heap)} beaks=14,13 lifts=5,6")
+    setup = f"pitchers=1000x1000:987000 heap={commas(heap)} beaks=14,13 lifts=5,6"
+    output = run(setup, typed="why 1a\nwhy 5a\n")
     assert "I've solved this setup" in output
+    assert "\nAfter drop 1 a:" in output and "\nAfter drop 5 a:" in output
 
 
 def test_setups_that_are_only_just_small(rng):
@@ -75,14 +77,16 @@ def test_guesses_whoever_is_stuck():
 
 
 def test_a_long_run_of_splashes():
-    output = run(f"pitchers=1000x1000:5 heap={commas([4] * 10_000)}", max_megabytes=100)
+    output = run(f"pitchers=1000x1000:5 heap={commas([4] * 10_000)}", typed="why 9800\n", max_megabytes=100)
     assert "\n10000. Strong drops 4 in a." in output
+    assert "\nMove 9800 (Strong, drop 4 a) was best." in output
 
 
 def test_long_games_with_a_large_heap():
     """Whoever plays, and whatever's asked afterward, no move leaves a copy of the heap behind."""
     heap = commas([1] * 1000 + [4] * 1000 + [9] * 20_000)
-    for side, command in itertools.product(["long", "strong", "both"], ["review", "undo", "retry 900"]):
+    commands = ["review", "undo", "retry 900", "why\nwhy 900"]
+    for side, command in itertools.product(["long", "strong", "both"], commands):
         typed = "1a\n" * 1000 + command + "\n"
         setup = f"pitchers=1000x1000:5 heap={heap} splash=no"
 
