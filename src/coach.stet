@@ -77,6 +77,13 @@ pub data Review { unjudged: Size, mistakes: List<Mistake> }
 
 // Returns the mistake that gave away most, and the earliest on a tie.
 pub fn Review.worst(self) -> Mistake? {
+  claim (result is none) == @mistakes.is_empty()
+  claim if result is some(worst) {
+    @mistakes.has(worst) and every other in @mistakes {
+      other.sips < worst.sips or (other.sips == worst.sips and other.index >= worst.index)
+    }
+  }
+
   @mistakes.min_by(mistake => (-mistake.sips, mistake.index))
 }
 
@@ -88,6 +95,7 @@ pub spec fn is_mistake(game: Game, mistake: Mistake) -> Bool {
     and mistake.sips > 0
     and turn.before.allows(mistake.better)
     and move_worth(turn.before, mistake.better) == worth(turn.before)
+    and mistake.best_lead == game.lead_after(mistake.index, turn.before.turn) + worth(turn.before)
 }
 
 pub fn review(game: Game, edit solver: Solver) -> Review {

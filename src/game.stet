@@ -59,6 +59,12 @@ pub spec fn Game.position_after(self, count: Int) -> Position {
   reached(@setup.position, @turns[..count])
 }
 
+// The crow's score as it was when `count` moves had been played.
+pub spec fn Game.lead_after(self, count: Int, crow: Crow) -> Int {
+  turns = @turns[..count]
+  drunk_in(turns, crow) - drunk_in(turns, crow.rival()) + @setup.head_start.lead(crow)
+}
+
 pub spec fn Game.turn_at(self, index: Int) -> Turn {
   Turn { before: @position_after(index), move: @turns[index].move }
 }
