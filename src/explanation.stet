@@ -1,8 +1,9 @@
 // Shows why a move is good or bad, by playing on from it.
-import ./coach { Mistake, forecast, judge }
-import ./game { Game, Played, Turn }
+import ./coach { Mistake, cost, forecast, judge }
+import ./contest { final_lead }
+import ./game { Game, Played, Turn, drunk_in }
 import ./position { Crow, Move }
-import ./solver { Solver }
+import ./solver { Solver, is_within_effort }
 
 // `end` is the game as it finishes, if only best play follows the first of the `shown` moves. Those
 // stop at the last drink, so the score at the end is also the one that they reach.
@@ -16,9 +17,43 @@ pub data Comparison { mistake: Mistake, better_line: Line, differences: List<Dif
 // What a crow drinks from the pitcher `at` in a move's own line, and in that of the better move.
 pub data Difference { crow: Crow, at: Size, sips: Int, instead_of: Int }
 
+// Whether a line begins with the move, goes on with best play and is shown up to its last drink.
+// The claims on Game say that the moves of `end` can be played, and that they lead to its score.
+pub spec fn is_best_line(start: Game, move: Move, line: Line) -> Bool {
+  (end, first) = (line.end, start.turns.size)
+  end.setup == start.setup
+    and end.position.is_over()
+    and line.shown.first()?.move == move
+    and (line.shown.size == 1 or line.shown.last()?.move is some(:drink(_)))
+    and (start.turns + line.shown).is_prefix_of(end.turns)
+    and (every index in first + 1..end.turns.size { cost(end.turn_at(index)) == 0 })
+    and every crow: Crow {
+      end.drunk(crow) == start.drunk(crow) + drunk_in(line.shown, crow)
+    }
+}
+
 // Returns none if the position is too large to solve.
 pub fn explain(start: Game, move: Move, edit solver: Solver) -> Explanation? {
   require start.position.allows(move)
+
+  spec crow = start.position.turn
+  spec lost = cost(Turn { before: start.position, move })
+  claim (result is none) == not is_within_effort(start.position)
+  claim if result is some(found) {
+    is_best_line(start, move, found.line)
+      and found.line.end.lead(crow) == final_lead(start, crow) - lost
+      and (found.comparison is none) == (lost == 0)
+  }
+
+  // The two results differ by exactly the sips that the move is blamed for.
+  claim if result is some(found) and found.comparison is some(comparison) {
+    (mistake, better_line) = (comparison.mistake, comparison.better_line)
+    is_best_line(start, mistake.better, better_line)
+      and mistake.index == start.turns.size
+      and mistake.sips == lost
+      and better_line.end.lead(crow) == mistake.best_lead
+      and better_line.end.lead(crow) - found.line.end.lead(crow) == mistake.sips
+  }
 
   verdict = judge(Turn { before: start.position, move }, edit solver)
   if verdict is :too_large { return none }
@@ -36,19 +71,38 @@ pub fn explain(start: Game, move: Move, edit solver: Solver) -> Explanation? {
 fn play_on(start: Game, move: Move, edit solver: Solver) -> Line {
   require start.position.allows(move)
 
+  spec crow = start.position.turn
+  spec turn = Turn { before: start.position, move }
+  claim is_best_line(start, move, result)
+  claim result.end.lead(crow) == final_lead(start, crow) - cost(turn)
+
   var end = copy start
   end.play(move)
   while not end.position.is_over() {
+    invariant end.setup == start.setup and (start.turns + [turn.played()]).is_prefix_of(end.turns)
+    invariant final_lead(end, crow) == final_lead(start, crow) - cost(turn)
+    invariant every index in start.turns.size + 1..end.turns.size { cost(end.turn_at(index)) == 0 }
+
     // allow(slow-guard): it's one check of a move, after a whole search.
     end.play(solver.best_move(end.position))
   }
 
-  Line { shown: to_last_drink(end.turns[start.turns.size..]), end }
+  shown = to_last_drink(end.turns[start.turns.size..])
+
+  // The moves that aren't shown are drops, so they add nothing to either crow's sips.
+  spec hidden = end.turns[start.turns.size + shown.size..]
+  prove end.turns == start.turns + shown + hidden
+  prove every played in hidden { played.sips == 0 }
+  prove every drinker: Crow { drunk_in(hidden, drinker) == 0 }
+  Line { shown, end }
 }
 
 // Keeps the first move even if nothing is drunk.
 fn to_last_drink(turns: [Played]) -> List<Played> {
   require not turns.is_empty()
+  claim not result.is_empty() and result.is_prefix_of(turns)
+  claim result.size == 1 or result[result.size - 1].move is :drink(_)
+  claim every played in turns[result.size..] { played.move is :drop(_, _) }
 
   last = turns.find_last_where(played => played.move is :drink(_)) else 0
   copy turns[..last + 1]
