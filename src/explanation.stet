@@ -1,4 +1,6 @@
 // Shows why a move is good or bad, by playing on from it.
+part proofs/differences
+
 import ./coach { Mistake, cost, forecast, judge }
 import ./contest { final_lead }
 import ./game { Game, Played, Turn, drunk_in }
@@ -32,6 +34,20 @@ pub spec fn is_best_line(start: Game, move: Move, line: Line) -> Bool {
     }
 }
 
+pub spec fn is_difference(difference: Difference, turns: [Played], better_turns: [Played]) -> Bool {
+  difference.sips == drunk_at(turns, difference.crow, difference.at)
+    and difference.instead_of == drunk_at(better_turns, difference.crow, difference.at)
+    and difference.sips != difference.instead_of
+}
+
+// The lead that a crow loses by these differences: the sips that it misses, and its rival's extra.
+pub spec fn lost_by(differences: [Difference], crow: Crow) -> Int {
+  differences.sum(difference => {
+    missed = difference.instead_of - difference.sips
+    if difference.crow == crow { missed } else { -missed }
+  })
+}
+
 // Returns none if the position is too large to solve.
 pub fn explain(start: Game, move: Move, edit solver: Solver) -> Explanation? {
   require start.position.allows(move)
@@ -55,6 +71,14 @@ pub fn explain(start: Game, move: Move, edit solver: Solver) -> Explanation? {
       and better_line.end.lead(crow) - found.line.end.lead(crow) == mistake.sips
   }
 
+  // The differences by pitcher are real, and account for all of those sips.
+  claim if result is some(found) and found.comparison is some(comparison) {
+    lost_by(comparison.differences, crow) == comparison.mistake.sips
+      and every difference in comparison.differences {
+        is_difference(difference, found.line.shown, comparison.better_line.shown)
+      }
+  }
+
   verdict = judge(Turn { before: start.position, move }, edit solver)
   if verdict is :too_large { return none }
 
@@ -64,6 +88,8 @@ pub fn explain(start: Game, move: Move, edit solver: Solver) -> Explanation? {
   best_lead = forecast(start, start.position.turn, edit solver)
   mistake = Mistake { index: start.turns.size, sips, better, best_lead }
   better_line = play_on(start, better, edit solver)
+  proof pitchers_hold_every_sip(start, move, line, crow)
+  proof pitchers_hold_every_sip(start, better, better_line, crow)
   differences = compare(line.shown, better_line.shown, start.position.pitchers.size)
   Explanation { line, comparison: Comparison { mistake, better_line, differences } }
 }
@@ -110,9 +136,30 @@ fn to_last_drink(turns: [Played]) -> List<Played> {
 
 // Lists the differences by pitcher, with Long's before Strong's.
 fn compare(turns: [Played], better_turns: [Played], pitcher_count: Size) -> List<Difference> {
+  claim every difference in result { is_difference(difference, turns, better_turns) }
+  claim every crow: Crow {
+    lost_by(result, crow)
+      == lead_from(better_turns, crow, pitcher_count) - lead_from(turns, crow, pitcher_count)
+  }
+
   var differences = List<Difference>()
   for at in 0..pitcher_count {
-    for crow in Crow.all {
+    invariant every crow: Crow {
+      lost_by(differences, crow) == lead_from(better_turns, crow, at) - lead_from(turns, crow, at)
+    }
+
+    proof one_more_pitcher(turns, at)
+    proof one_more_pitcher(better_turns, at)
+    spec earlier = differences
+    for index, crow in Crow.all {
+      invariant every loser: Crow {
+        lost_by(differences, loser)
+          == lost_by(earlier, loser) + Crow.all[..index].sum(drinker => {
+            missed = drunk_at(better_turns, drinker, at) - drunk_at(turns, drinker, at)
+            if drinker == loser { missed } else { -missed }
+          })
+      }
+
       (sips, instead_of) = (drunk_from(turns, crow, at), drunk_from(better_turns, crow, at))
       if sips != instead_of { differences.push(Difference { crow, at, sips, instead_of }) }
     }
@@ -122,9 +169,15 @@ fn compare(turns: [Played], better_turns: [Played], pitcher_count: Size) -> List
 }
 
 fn drunk_from(turns: [Played], crow: Crow, at: Size) -> Int {
+  claim result == drunk_at(turns, crow, at)
+
   turns.sum(played => if played.crow == crow and played.move == :drink(at) {
     played.sips
   } else {
     0
   })
+}
+
+spec fn drunk_at(turns: [Played], crow: Crow, at: Int) -> Int {
+  drunk_in(turns.filter(played => played.move is :drink(pitcher) and pitcher == at), crow)
 }
