@@ -46,6 +46,11 @@ pub fn Session.respond(edit self, line: Str) -> List<Text>? {
     }
   }
 
+  // Asking why changes only what the solver remembers, which none of its answers depend on.
+  claim if command.parse(line) returns typed {
+    if typed is some(:why(_)) { identical(self, Session { ..old self, solver: @solver }) }
+  }
+
   parsed = command.parse(line) else return ["I don't understand that. Type help for the commands."]
   match parsed {
     :move(move) => @play(move)

@@ -235,6 +235,10 @@ pub fn Solver.best_move(edit self, position: Position) -> Move {
   require not position.is_over()
   claim position.allows(result) and move_worth(position, result) == worth(position)
 
+  // It's the first of the best, so the choice doesn't depend on what the solver was asked before.
+  claim position.moves().first_where(move => move_worth(position, move) == worth(position))
+    == result
+
   proof no_move_beats_worth(position)
   proof some_move_has_worth(position)
   target = @solve(position.turn, position)
