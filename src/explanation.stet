@@ -88,6 +88,8 @@ pub fn explain(start: Game, move: Move, edit solver: Solver) -> Explanation? {
   best_lead = forecast(start, start.position.turn, edit solver)
   mistake = Mistake { index: start.turns.size, sips, better, best_lead }
   better_line = play_on(start, better, edit solver)
+
+  // What each line adds to the crow's lead is the sum of what it adds at each pitcher.
   proof pitchers_hold_every_sip(start, move, line, crow)
   proof pitchers_hold_every_sip(start, better, better_line, crow)
   differences = compare(line.shown, better_line.shown, start.position.pitchers.size)

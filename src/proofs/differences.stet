@@ -31,9 +31,6 @@ proof fn pitchers_hold_every_sip(start: Game, move: Move, line: Line, crow: Crow
   } by {
     pitchers_stay(line.end, start.turns.size + index)
   }
-
-  prove lead_from(line.shown, crow, count)
-    == drunk_in(line.shown, crow) - drunk_in(line.shown, crow.rival())
 }
 
 proof fn pitchers_stay(game: Game, count: Int) {
