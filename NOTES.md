@@ -28,8 +28,8 @@ None.
 - Where a mistake changes its own crow's result under best play, head start included, its line says
   so, as in "turning a win into a loss". A review that blames any move ends by naming the worst,
   which is the one that gave away most, and the earliest on a tie.
-- `why` alone explains the worst move, or prints the review if no move is blamed. `why 3` explains a
-  move of either crow, even once the game is over. `why 3 b` is about dropping a 3 in b.
+- `why` alone prints the review if no move is blamed. `why 3` explains a move of either crow, even
+  once the game is over, while `why 3 b` is about dropping a 3 in b.
 - `why` gives the review's verdict, with "would" if the move was typed. Then comes the move and the
   best play after it, as far as the last drink, with the sips and the result. For a mistake it does
   the same for the best move, and lists where a crow drinks different amounts in the two lines, by
