@@ -1,17 +1,22 @@
 # Notes
 
 ## Open questions
-None.
+1. Should a player be able to stop while the computer is short of its prediction? The ticket lets
+   `stop` end any game with the sips drunk so far, but SPEC.md says that the computer gets at least
+   the score it predicted. In `--play strong porch` it says "I'll win by at least 1", and a stop on
+   the player's first turn would make that a draw. The ticket doesn't name that rule, so it's kept,
+   and just those stops are refused. To allow them, rule 4 would have to cover only games that are
+   played to their end.
 
 ## Rules that always hold
 1. Water drunk plus water remaining always equals the starting amount.
 2. Pebbles never leave a pitcher.
 3. A crow drinks all that its beak reaches and no more, drops only a pebble that's in the heap and
    that it can lift, and never spills a pitcher.
-4. On a solved setup the computer gets at least the score it predicted.
+4. On a solved setup the computer gets at least the score it predicted, even in a stopped game.
 5. A handicap called fair produces a draw under best play.
 6. A move is blamed for exactly the sips that it gave away, and a best move is never blamed.
-7. Every game ends, and only when neither crow can move.
+7. Every game ends, and only when neither crow can move or a player stops it.
 8. A position that's small enough to solve stays so after every move.
 9. Every line of play that `why` shows can really be played, gives nothing away after its first
    move, and reaches the sips and result that it states.
@@ -19,12 +24,22 @@ None.
     differences by pitcher account for all of them.
 11. Asking why changes nothing: not the game, the prediction, the handicaps, or what the computer
     plays next.
+12. Stopping moves no water and no pebble, and the result is exactly the `Sips:` line that's shown
+    with it.
+13. Stopping isn't a move. It has no number, is never blamed, and is no part of best play, so the
+    computer never stops and no hint suggests it.
 
 ## Other rules
 - A pebble may be dropped in a dry pitcher, which is a way to spend a turn.
 - A head start is only points. It takes no water from the pitchers.
 - "Gave away 2 sips" is counted in the final lead, so one sip that changes beaks counts as two.
-- A review follows each finished game. It skips moves made while the game was too large to solve.
+- `stop` is refused, in one line that repeats the prediction, while the computer's lead is less than
+  the one it last predicted. That includes a prediction made partway through a large game.
+- A stopped game is over like any other, until `undo` or `retry` goes back to one of its moves or a
+  new game starts. `review`, and `why` about an earlier move, print what they did before the stop,
+  so the results that they name are still those of best play to the end.
+- A review follows each game that's finished or stopped. It skips moves made while the game was too
+  large to solve.
 - Where a mistake changes its own crow's result under best play, head start included, its line says
   so, as in "turning a win into a loss". A review that blames any move ends by naming the worst,
   which is the one that gave away most, and the earliest on a tie.
