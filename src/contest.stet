@@ -12,8 +12,8 @@ pub type Contest {
   pub readonly computer: Crow?,
   pub readonly prediction: Prediction?,
 }
-  // On a solved setup the computer gets at least the score it predicted.
-  claim if @prediction is some(predicted) and @game.position.is_over() {
+  // On a solved setup the computer gets at least the score it predicted, however the game ends.
+  claim if @prediction is some(predicted) and @game.is_over() {
     @game.lead(predicted.crow) >= predicted.lead
   }
 
@@ -43,6 +43,7 @@ pub spec fn final_lead(game: Game, crow: Crow) -> Int {
 }
 
 pub fn Contest.new(take game: Game, computer: Crow?, edit solver: Solver) -> Contest {
+  require not game.is_stopped
   claim result.game == old game and result.computer == computer
   claim if computer is not none and is_within_effort(result.game.position) {
     result.prediction is not none
@@ -59,11 +60,11 @@ fn predict(game: Game, computer: Crow?, was_solved: Bool, edit solver: Solver) -
 }
 
 pub fn Contest.is_computers_turn(self) -> Bool {
-  @computer == @game.position.turn and not @game.position.is_over()
+  @computer == @game.position.turn and not @game.is_over()
 }
 
 pub fn Contest.play_for_player(edit self, move: Move, edit solver: Solver) {
-  require @game.position.allows(move) and not @is_computers_turn()
+  require @game.allows(move) and not @is_computers_turn()
   claim @game.turns == old @game.turns + [Turn { before: old @game.position, move }.played()]
 
   proof no_move_beats_worth(@game.position)
@@ -87,4 +88,17 @@ pub fn Contest.play_for_computer(edit self, edit solver: Solver) {
   // allow(slow-guard): it's one check of a move, after a whole search.
   @game.play(move)
   @prediction = predict(@game, @computer, @prediction is not none, edit solver)
+}
+
+// Ends the game where it stands, unless that would leave the computer short of its prediction.
+// Returns the prediction if it's in the way.
+pub fn Contest.stop(edit self) -> Prediction? {
+  require not @game.is_over()
+
+  if @prediction is some(predicted) and @game.lead(predicted.crow) < predicted.lead {
+    return predicted
+  }
+
+  @game.stop()
+  none
 }

@@ -2,11 +2,14 @@ import ./game { Setup }
 import ./model
 import ./samples { Sample, setup_of }
 
-// Returns the worst lead that the computer ends with, over every way that the player could go on.
+// Returns the worst lead that the computer ends with, over every way that the player could go on
+// or stop.
 fn worst_lead(take contest: Contest, crow: Crow, edit solver: Solver) -> Int {
   while contest.is_computers_turn() { contest.play_for_computer(edit solver) }
 
-  var worst: Int? = none
+  var worst: Int? = none, stopped = copy contest
+  if not stopped.game.is_over() and stopped.stop() is none { worst = stopped.game.lead(crow) }
+
   for move in contest.game.position.moves() {
     var next = copy contest
     next.play_for_player(move, edit solver)
@@ -34,6 +37,18 @@ test "a player's mistake raises the prediction" {
 
   contest.play_for_player(:drop(2, 0), edit solver)
   expect contest.prediction?.lead == 5
+}
+
+test "a game stops only if the computer already has what it predicted" {
+  var solver = Solver.new()
+  (words, is_allowed) = each(("first=strong", true), ("first=long", false))
+  start = Contest.new(Game.new(setup_of("garden {words}")), :long, edit solver)
+  expect start.prediction?.lead == if is_allowed { 0 } else { 1 }
+
+  var contest = copy start
+  expect contest.stop() == if is_allowed { none } else { start.prediction }
+  expect contest.game.is_over() == is_allowed and contest.prediction == start.prediction
+  expect is_allowed or contest == start
 }
 
 test "in a large game it guesses until it can predict" {

@@ -28,6 +28,7 @@ pub type Game {
   pub readonly setup: Setup,
   pub readonly position: Position,
   pub readonly turns: List<Played>,
+  pub readonly is_stopped: Bool = false,
   long_drunk: Size,
   strong_drunk: Size,
 }
@@ -82,7 +83,7 @@ pub spec fn drunk_in(turns: [Played], crow: Crow) -> Int {
 
 pub fn Game.new(take setup: Setup) -> Game {
   claim result.setup == old setup and result.position == result.setup.position
-  claim result.turns.is_empty()
+  claim result.turns.is_empty() and not result.is_stopped
   claim every crow: Crow { result.lead(crow) == result.setup.head_start.lead(crow) }
 
   Game { setup, position: setup.position, turns: [], long_drunk: 0, strong_drunk: 0 }
@@ -110,11 +111,16 @@ pub fn Game.lead(self, crow: Crow) -> Int {
   @drunk(crow) - @drunk(crow.rival()) + @setup.head_start.lead(crow)
 }
 
+// A stopped game is over, though its position still has moves.
+pub fn Game.is_over(self) -> Bool { @is_stopped or @position.is_over() }
+
+pub fn Game.allows(self, move: Move) -> Bool { not @is_stopped and @position.allows(move) }
+
 pub fn Game.play(edit self, move: Move) {
-  require @position.allows(move)
+  require @allows(move)
   spec before = old @position
 
-  claim @position == before.after(move) and @setup == old @setup
+  claim @position == before.after(move) and @setup == old @setup and not @is_stopped
   claim @turns == old @turns + [Turn { before, move }.played()]
 
   // The sips go to the crow that drank them.
@@ -131,13 +137,22 @@ pub fn Game.play(edit self, move: Move) {
   @position = @position.after(move)
 }
 
+pub fn Game.stop(edit self) {
+  require not @is_over()
+
+  // It's no move, so the water, the pebbles and the sips stay as they are.
+  claim self == Game { ..old self, is_stopped: true }
+
+  @is_stopped = true
+}
+
 // Returns a new game in which only the first `count` moves of this one have been played.
 pub fn Game.replayed(self, count: Size) -> Game {
   require count <= @turns.size
 
   // The setup has the head start, and the turns decide the sips, so the score is as it was too.
   claim result.setup == @setup and result.turns == @turns[..count]
-  claim result.position == @position_after(count)
+  claim result.position == @position_after(count) and not result.is_stopped
 
   var game = Game.new(copy @setup)
 

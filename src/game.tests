@@ -27,3 +27,17 @@ test "a replay gives each earlier state of the game" (
 
   for count, state in states { expect game.replayed(count) == state }
 }
+
+test "a stopped game is over as it stands, and a replay of it isn't" {
+  var game = Game.new(Setup { position: two_pitchers() })
+  game.play(:drop(2, 0))
+  game.play(:drink(0))
+  before = copy game
+  expect game.allows(:drink(0)) and not game.is_over()
+
+  game.stop()
+  expect game.is_over() and not game.allows(:drink(0))
+  expect game.position == before.position and game.turns == before.turns
+  expect game.lead(:strong) == 1
+  expect game.replayed(2) == before
+}
