@@ -68,7 +68,7 @@ fn result_name(lead: Int) -> Str {
 
 pub fn hint(game: Game, edit solver: Solver) -> Text {
   position = game.position
-  if position.is_over() { return phrases.game_is_over }
+  if game.is_over() { return phrases.game_is_over }
 
   given = coach.hint(game, edit solver)
     else return "This is too large to solve. My guess is {move_name(guess(position))}."
@@ -78,7 +78,7 @@ pub fn hint(game: Game, edit solver: Solver) -> Text {
 // Lists every move that could be played now, with what it would give away.
 pub fn choices(game: Game, edit solver: Solver) -> List<Text> {
   before = game.position
-  if before.is_over() { return [phrases.game_is_over] }
+  if game.is_over() { return [phrases.game_is_over] }
 
   if not is_small(before) {
     return ["This is too large to solve, so I can't rank the moves."]
@@ -114,7 +114,7 @@ pub fn why(game: Game, question: Question, edit solver: Solver) -> List<Text> {
 
 // Explains a move as the next one of the game `start`.
 fn explain_move(start: Game, move: Move, mood: Mood, edit solver: Solver) -> List<Text> {
-  if phrases.objection(start.position, move) is some(reason) { return [reason] }
+  if phrases.objection(start, move) is some(reason) { return [reason] }
 
   (number, crow) = (start.turns.size + 1, start.position.turn)
   found = explain(start, move, edit solver) else return ["Move {number} is too large to judge."]

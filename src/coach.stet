@@ -54,7 +54,7 @@ pub data Hint { move: Move, long_lead: Int }
 
 // Returns none if the position is too large to solve.
 pub fn hint(game: Game, edit solver: Solver) -> Hint? {
-  require not game.position.is_over()
+  require not game.is_over()
   claim (result is not none) == is_within_effort(game.position)
   claim if result is some(given) {
     given.long_lead == final_lead(game, :long)
@@ -150,7 +150,7 @@ pub fn review(game: Game, edit solver: Solver) -> Review {
 
 // What a move is blamed for is just what it does to the result of the game.
 pub fn cost_is_lost_from_result(game: Game, move: Move) -> ProofOnly<Bool> {
-  require game.position.allows(move)
+  require game.allows(move)
   claim result
 
   var later = copy game

@@ -21,6 +21,7 @@ pub type Command =
   | choices
   | review
   | why(Question)
+  | stop
   | undo
   | retry(number: Int)
   | list_handicaps
@@ -43,6 +44,7 @@ pub fn parse(line: Str) -> Command? {
     ["moves"] => :choices
     ["review"] => :review
     ["why", ..] => :why(try parse_question(words[1..]))
+    ["stop"] => :stop
     ["undo"] => :undo
     ["retry", number] => :retry(try number.to_int())
     ["handicap"] | ["handicaps"] => :list_handicaps

@@ -29,6 +29,11 @@ test "no other form of why is a command" {
   expect parse("why {words}") is none
 }
 
+test "stop is a command only by itself" {
+  expect parse(each("stop", " STOP ")) == :stop
+  expect parse(each("stop now", "stop 3", "stop a", "why stop")) is none
+}
+
 test "a new game keeps its setup's words" {
   expect parse("new") == :new_game("")
   expect parse("new  Porch heap=1") == :new_game("porch heap=1")

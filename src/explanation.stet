@@ -50,7 +50,7 @@ pub spec fn lost_by(differences: [Difference], crow: Crow) -> Int {
 
 // Returns none if the position is too large to solve.
 pub fn explain(start: Game, move: Move, edit solver: Solver) -> Explanation? {
-  require start.position.allows(move)
+  require start.allows(move)
 
   spec crow = start.position.turn
   spec lost = cost(Turn { before: start.position, move })
@@ -97,7 +97,7 @@ pub fn explain(start: Game, move: Move, edit solver: Solver) -> Explanation? {
 }
 
 fn play_on(start: Game, move: Move, edit solver: Solver) -> Line {
-  require start.position.allows(move)
+  require start.allows(move)
 
   spec crow = start.position.turn
   spec turn = Turn { before: start.position, move }

@@ -28,6 +28,7 @@ pub const help = """
   why 3            the same for move 3
   why 2b           the same for a move that could be played now
   why 2b at 3      the same for that move in place of move 3
+  stop             end the game here, and count the sips drunk so far
   retry 3          replay the game up to move 3, and try something else there
   undo             retry your last move
   handicap         list the fair handicaps for this setup
@@ -65,10 +66,12 @@ pub fn narration(turn: Turn, after: Position) -> Text {
 }
 
 // Says why a typed move can't be played, or returns none if it can.
-pub fn objection(position: Position, move: Move) -> Text? {
-  claim (result is none) == position.allows(move)
+pub fn objection(game: Game, move: Move) -> Text? {
+  claim (result is none) == game.allows(move)
 
-  if position.is_over() { return game_is_over }
+  if game.is_over() { return game_is_over }
+
+  position = game.position
   refusal(position, move, try position.refusal(position.turn, move))
 }
 
@@ -102,9 +105,17 @@ pub fn promise(prediction: Prediction) -> Text {
   }
 }
 
+pub fn stopped(move_count: Size) -> Text {
+  if move_count == 0 { "Stopped before any move." } else { "Stopped after move {move_count}." }
+}
+
+pub fn cannot_stop(prediction: Prediction) -> Text {
+  "We can't stop yet: I said {promise(prediction)}. Play on, or type new or quit."
+}
+
 pub fn status(contest: Contest) -> Text {
   position = contest.game.position
-  if position.is_over() { return "Game over: {outcome(contest.game.lead(:long))}." }
+  if contest.game.is_over() { return "Game over: {outcome(contest.game.lead(:long))}." }
   if contest.computer is none {
     "{position.turn.title} to move."
   } else {

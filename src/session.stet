@@ -60,6 +60,7 @@ pub fn Session.respond(edit self, line: Str) -> List<Text>? {
     :choices => advice.choices(@contest.game, edit @solver)
     :review => advice.review(@contest.game, edit @solver)
     :why(question) => advice.why(@contest.game, question, edit @solver)
+    :stop => @stop()
     :undo => @undo()
     :retry(number) => @retry(number)
     :list_handicaps => @list_handicaps()
@@ -152,14 +153,14 @@ fn Session.take_handicap(edit self, number: Int) -> List<Text> {
 fn Session.play(edit self, move: Move) -> List<Text> {
   spec before = old @contest.game
   claim goes_on_from(old @contest, @contest)
-  claim if before.position.allows(move) {
+  claim if before.allows(move) {
     @contest.game.turns.get(before.turns.size)?.move == move
   } else {
     @contest == old @contest
   }
 
   position = @contest.game.position
-  if phrases.objection(position, move) is some(reason) { return [reason] }
+  if phrases.objection(@contest.game, move) is some(reason) { return [reason] }
 
   earlier = @contest.prediction
 
@@ -167,6 +168,13 @@ fn Session.play(edit self, move: Move) -> List<Text> {
   @contest.play_for_player(move, edit @solver)
   lines = @last_move_news(position, earlier)
   lines + @let_computer_play()
+}
+
+fn Session.stop(edit self) -> List<Text> {
+  if @contest.game.is_over() { return [phrases.game_is_over] }
+  if @contest.stop() is some(unmet) { return [phrases.cannot_stop(unmet)] }
+
+  [phrases.stopped(@contest.game.turns.size)] + @view() + advice.review(@contest.game, edit @solver)
 }
 
 fn Session.undo(edit self) -> List<Text> {
@@ -219,7 +227,7 @@ fn Session.let_computer_play(edit self) -> List<Text> {
   }
 
   lines += @view()
-  if @contest.game.position.is_over() { lines += advice.review(@contest.game, edit @solver) }
+  if @contest.game.is_over() { lines += advice.review(@contest.game, edit @solver) }
   lines
 }
 
