@@ -1,6 +1,7 @@
-// Compares all that `why` and `review` print with text that's made from the plain model.
+// Compares what `why`, `review` and `stop` print with text that's made from the plain model.
 import random
 import ./command { Side }
+import ./contest { Prediction }
 import ./game { HeadStart, Setup }
 import ./model { Step }
 import ./phrases { move_name, outcome }
@@ -20,12 +21,18 @@ fn Story.drunk(self, crow: Crow) -> Int {
   @steps.filter(step => step.crow == crow).sum(step => step.sips)
 }
 
-// The lead that a crow ends with, under best play from here.
-fn Story.final_lead(self, crow: Crow) -> Int {
+// The lead that a crow has now.
+fn Story.lead(self, crow: Crow) -> Int {
   head_start = @setup.head_start
   extra = if head_start.crow == :long { head_start.sips } else { -head_start.sips }
-  lead = @drunk(:long) - @drunk(:strong) + extra + model.long_gain(@position())
+  lead = @drunk(:long) - @drunk(:strong) + extra
   if crow == :long { lead } else { -lead }
+}
+
+// The lead that a crow ends with, under best play from here.
+fn Story.final_lead(self, crow: Crow) -> Int {
+  gain = model.long_gain(@position())
+  @lead(crow) + if crow == :long { gain } else { -gain }
 }
 
 fn Story.loss(self, step: Step) -> Int {
@@ -67,18 +74,22 @@ fn narration(step: Step) -> Text {
   "{action} {step.next.turn.title} has no move, so {name} goes again."
 }
 
+fn Story.sips_line(self) -> Text {
+  HeadStart { crow: favored, sips } = @setup.head_start
+  scores = Crow.all.map(crow => {
+    extra = if crow == favored and sips > 0 { " plus a head start of {sips}" } else { "" }
+    "{crow.title} {@drunk(crow)}{extra}"
+  })
+
+  "Sips: {scores.join(", ")}"
+}
+
 fn Story.line_text(self, line: [Step]) -> Text {
   var text = "\nAfter {move_name(line[0].move)}:"
   for index, step in line { text += "\n  {@steps.size + index + 1}. {narration(step)}" }
 
   end = @with_steps(line)
-  HeadStart { crow: favored, sips } = @setup.head_start
-  scores = Crow.all.map(crow => {
-    extra = if crow == favored and sips > 0 { " plus a head start of {sips}" } else { "" }
-    "{crow.title} {end.drunk(crow)}{extra}"
-  })
-
-  text + "\n  Sips: {scores.join(", ")}\n  With best play, {outcome(end.final_lead(:long))}."
+  text + "\n  {end.sips_line()}\n  With best play, {outcome(end.final_lead(:long))}."
 }
 
 fn drunk_from(line: [Step], crow: Crow, at: Size) -> Int {
@@ -156,9 +167,61 @@ test "every way of asking why gives the plain model's answer" (
   }
 }
 
+// Tries a stop where the story stands, which is on a player's turn.
+fn expect_stop(story: Story, side: Side, take session: Session) {
+  (board, review) = (session.reply_to("board"), session.reply_to("review"))
+  reply = session.reply_to("stop")
+  if side.computer is some(crow) and story.lead(crow) < story.final_lead(crow) {
+    promise = phrases.promise(Prediction { crow, lead: story.final_lead(crow) })
+    expect reply == "We can't stop yet: I said {promise}. Play on, or type new or quit."
+    expect session.reply_to("board") == board
+    return
+  }
+
+  when = if story.steps.is_empty() { "before any move" } else { "after move {story.steps.size}" }
+  result =
+    "{board.cut_text("Sips:").0}{story.sips_line()}\nGame over: {outcome(story.lead(:long))}."
+  expect reply == "Stopped {when}.\n{result}\n{review}"
+  for step in model.steps(story.position()) {
+    expect session.reply_to(move_name(step.move)) == phrases.game_is_over
+  }
+
+  expect session.reply_to("board") == result
+}
+
+test "a stop on any turn gives the plain model's result, unless it breaks a prediction" (
+  sample: Sample,
+  side: Side,
+  crow: Crow,
+  sips: u8,
+  picks: [u8; 16],
+) {
+  if sample.position().is_over() { return }
+
+  head_start = HeadStart { crow, sips: Int(sips) % 3 }
+  setup = setup_of(setups.describe(Setup { position: sample.position(), head_start }))
+  var session = opened(setup, side), story = Story { setup, steps: [] }
+  for pick in picks {
+    steps = model.steps(story.position())
+    if steps.is_empty() {
+      expect session.reply_to("stop") == phrases.game_is_over
+      return
+    }
+
+    if side.computer == steps[0].crow {
+      story.steps.push(story.best_step())
+    } else {
+      expect_stop(story, side, copy session)
+      step = steps[Int(pick) % steps.size]
+      _ = session.reply_to(move_name(step.move))
+      story.steps.push(step)
+    }
+  }
+}
+
 const commands: List<Text> = [
   "1a", "1b", "2a", "2b", "3b", "5b", "a", "b", "hint", "undo", "retry 2", "handicap", "handicap 2",
-  "play strong", "new",
+  "play strong", "new", "stop",
 ]
 
 const questions: List<Text> = [
