@@ -1,5 +1,6 @@
 #!/usr/bin/env python3
 """Plays whole games with the built program through pipes, and checks the rules from what it prints."""
+import itertools
 import os
 import random
 import re
@@ -10,13 +11,13 @@ signal.alarm(300)  # A reply that's never flushed would otherwise hang this scri
 
 
 def read_reply(program):
-    """Returns the lines up to the next prompt, or to the end of the game."""
+    """Returns the lines up to the next prompt or refused stop, or to the end of the game."""
     reply = ""
     while True:
         line = program.stdout.readline()
         assert line, f"the program stopped after:\n{reply}"
         reply += line
-        if line.startswith(("Your move", "Game over")):
+        if line.startswith(("Your move", "We can't stop", "Game over")):
             return reply
 
 
@@ -37,14 +38,15 @@ def legal_moves(reply, side):
     return moves
 
 
-def play(setup, side, rng):
+def play(setup, side, rng, stop_from=None):
+    """Tries to stop on each turn from the player's turn `stop_from`. Returns the replies to that."""
     command = [os.environ["PROGRAM"], "--play", side, setup]
     with subprocess.Popen(command, stdin=subprocess.PIPE, stdout=subprocess.PIPE, text=True) as program:
         reply = read_reply(program)
         shapes = [tuple(map(int, found)) for found in re.findall(r"(\d+)x(\d+):(\d+)", reply)]
         stones = [0] * len(shapes)
-        promised = []
-        while True:
+        promised, stops = [], []
+        for turn in itertools.count():
             promised += predictions(reply)
             levels = [tuple(map(int, row)) for row in re.findall(r"^[a-z] +(\d+) +(\d+)  ", reply, re.M)]
             long, strong = map(int, re.search(r"Sips: Long (\d+), Strong (\d+)", reply).groups())
@@ -54,18 +56,40 @@ def play(setup, side, rng):
                 stones[ord(letter) - ord("a")] += int(size)
             assert stones == [w * h - water - room for (w, h, _), (water, room) in zip(shapes, levels)], reply
 
+            lead = strong - long if side == "long" else long - strong
             if "Game over" in reply:
                 break
+            if stop_from is not None and turn >= stop_from:
+                print("stop", file=program.stdin, flush=True)
+                stops.append(read_reply(program))
+                if promised and lead < promised[-1]:
+                    assert predictions(stops[-1]) == promised[-1:], (stops, reply)
+                else:
+                    board = reply[reply.index("\nPitcher") : reply.index("Your move")]
+                    assert stops[-1].startswith("Stopped") and board in stops[-1], (stops, reply)
+                    reply = stops[-1]
+                    continue
             print(rng.choice(legal_moves(reply, side)), file=program.stdin, flush=True)
             reply = read_reply(program)
 
-        lead = strong - long if side == "long" else long - strong
-        assert promised and promised == sorted(promised) and lead >= promised[-1], (promised, reply)
+        winner = "Long" if long > strong else "Strong"
+        result = f"{winner} wins by {abs(lead)}" if lead else "it's a draw"
+        assert reply.endswith(f"Game over: {result}.\n"), reply
+
+        # Only a game that's stopped while it's still too large ends with no prediction.
+        assert promised or (setup == "market" and reply.startswith("Stopped")), reply
+        assert promised == sorted(promised) and all(lead >= least for least in promised), (promised, reply)
         program.communicate("quit\n")
         assert program.returncode == 0
+        return stops
 
 
 rng = random.Random(1)
 for side in ["long", "strong"]:
     for setup in ["porch", "garden", "orchard"] * 5 + ["market"]:
         play(setup, side, rng)
+
+replies = []
+for side, setup, turn in itertools.product(["long", "strong"], ["porch", "garden", "market"], [0, 2, 4]):
+    replies += play(setup, side, rng, stop_from=turn)
+assert {reply.split()[0] for reply in replies} == {"Stopped", "We"}

@@ -23,18 +23,21 @@ expect_text 'crows: '
 # The most and largest pitchers, with ten thousand pebbles of every size.
 pitchers=$(yes 1000x1000:500000 | head -n 26 | paste -sd, -)
 heap=$(for _ in $(seq 10); do seq 1000; done | paste -sd, -)
-printf '900z\nhint\nmoves\nhandicap\nreview\nwhy 1\nwhy 900a\nundo\n' |
+printf '900z\nhint\nmoves\nhandicap\nreview\nwhy 1\nwhy 900a\nstop\nundo\n' |
   "$PROGRAM" "pitchers=$pitchers" "heap=$heap" beaks=500,499 lifts=900,1000 > out
 expect_text '1. Long drops 900 in z.'
 expect_text '2. Strong'
 expect_text 'My guess is'
 expect_text 'Move 1 is too large to judge.'
 expect_text 'Move 1003 is too large to judge.'
+expect_text 'Stopped after move 1002.'
 expect_text 'Back to move 1.'
 
 # The longest game that's solved.
 heap=$(yes 1 | head -n 253 | paste -sd, -)
-printf '1a\nhandicap\nreview\nwhy 1\n' | "$PROGRAM" pitchers=1000x1000:997000 "heap=$heap" > out
+printf '1a\nhandicap\nreview\nwhy 1\nstop\n' |
+  "$PROGRAM" pitchers=1000x1000:997000 "heap=$heap" > out
 expect_text "I've solved this setup"
 expect_text 'handicap 1: Strong gets a head start'
 expect_text 'With best play, Long wins by 253.'
+expect_text 'Stopped after move 2.'
