@@ -42,6 +42,22 @@ pub spec fn final_lead(game: Game, crow: Crow) -> Int {
   game.lead(crow) + worth_to(crow, game.position)
 }
 
+// Whether the computer would get less than it predicted, if the sips were counted now.
+pub spec fn is_short_of_prediction(contest: Contest) -> Bool {
+  contest.prediction is some(predicted)
+    and contest.game.points(predicted.crow) - contest.game.points(predicted.crow.rival())
+      < predicted.lead
+}
+
+// Whether the water, the pebbles, the moves, the sips and the prediction are all as they were.
+pub spec fn stands_as(earlier: Contest, later: Contest) -> Bool {
+  later.game.setup == earlier.game.setup
+    and later.game.position == earlier.game.position
+    and later.game.turns == earlier.game.turns
+    and (every crow: Crow { later.game.drunk(crow) == earlier.game.drunk(crow) })
+    and later.prediction == earlier.prediction
+}
+
 pub fn Contest.new(take game: Game, computer: Crow?, edit solver: Solver) -> Contest {
   require not game.is_stopped
   claim result.game == old game and result.computer == computer
@@ -75,6 +91,7 @@ pub fn Contest.play_for_player(edit self, move: Move, edit solver: Solver) {
 pub fn Contest.play_for_computer(edit self, edit solver: Solver) {
   require @is_computers_turn()
   claim @game.turns.size == old @game.turns.size + 1 and (old @game.turns).is_prefix_of(@game.turns)
+  claim not @game.is_stopped
 
   // Once it has solved the game, its own moves leave the result under best play as it was.
   claim if old @prediction is not none { @prediction == old @prediction }
@@ -94,6 +111,8 @@ pub fn Contest.play_for_computer(edit self, edit solver: Solver) {
 // Returns the prediction if it's in the way.
 pub fn Contest.stop(edit self) -> Prediction? {
   require not @game.is_over()
+  claim result == if is_short_of_prediction(old self) { old @prediction } else { none }
+  claim @game.is_stopped == (result is none) and stands_as(old self, self)
 
   if @prediction is some(predicted) and @game.lead(predicted.crow) < predicted.lead {
     return predicted

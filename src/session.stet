@@ -3,7 +3,7 @@ import random
 import ./advice
 import ./board
 import ./command { Side }
-import ./contest { Contest, Prediction, final_lead }
+import ./contest { Contest, Prediction, final_lead, is_short_of_prediction, stands_as }
 import ./game { Game, Setup, Turn }
 import ./handicap { Survey }
 import ./phrases
@@ -51,6 +51,21 @@ pub fn Session.respond(edit self, line: Str) -> List<Text>? {
     if typed is some(:why(_)) { identical(self, Session { ..old self, solver: @solver }) }
   }
 
+  // Nothing but `stop` stops a game, so the computer never does.
+  claim if command.parse(line) returns typed {
+    if typed is not some(:stop) and not old @contest.game.is_stopped {
+      not @contest.game.is_stopped
+    }
+  }
+
+  // A game that's over keeps its result, until the player goes back or starts afresh.
+  claim if command.parse(line) returns typed {
+    if (old @contest).game.is_over()
+        and typed is not some(:undo | :retry(_) | :new_game(_) | :play(_) | :take_handicap(_)) {
+      @contest == old @contest
+    }
+  }
+
   parsed = command.parse(line) else return ["I don't understand that. Type help for the commands."]
   match parsed {
     :move(move) => @play(move)
@@ -78,6 +93,7 @@ fn Session.view(self) -> List<Text> { board.draw(@contest.game) + [phrases.statu
 fn Session.start(edit self, setup: Setup, computer: Crow?) -> List<Text> {
   proved require if @survey is some(listed) { listed.covers(setup) }
   claim @contest.game.setup == setup and @contest.computer == computer and @survey == old @survey
+  claim not @contest.game.is_stopped
 
   // Nothing that was played before counts against the new game.
   claim if is_within_effort(setup.position) {
@@ -130,7 +146,9 @@ fn Session.take_handicap(edit self, number: Int) -> List<Text> {
   // The game that starts is the one with that number in the list, and so it's a draw.
   claim if old @survey is not none { @survey == old @survey }
   claim if @survey is some(listed) and listed.offers.get(number - 1) is some(chosen) {
-    @contest.game.setup == chosen.setup and final_lead(@contest.game, :long) == 0
+    @contest.game.setup == chosen.setup
+      and final_lead(@contest.game, :long) == 0
+      and not @contest.game.is_stopped
   } else {
     @contest == old @contest
   }
@@ -171,6 +189,13 @@ fn Session.play(edit self, move: Move) -> List<Text> {
 }
 
 fn Session.stop(edit self) -> List<Text> {
+  claim stands_as(old @contest, @contest)
+  claim if (old @contest).game.is_over() or is_short_of_prediction(old @contest) {
+    @contest == old @contest
+  } else {
+    @contest.game.is_stopped
+  }
+
   if @contest.game.is_over() { return [phrases.game_is_over] }
   if @contest.stop() is some(unmet) { return [phrases.cannot_stop(unmet)] }
 
@@ -194,6 +219,7 @@ fn Session.retry(edit self, number: Int) -> List<Text> {
 
     // If that move was the computer's, it plays again at once.
     kept.is_prefix_of(@contest.game.turns)
+      and not @contest.game.is_stopped
       and (@contest.computer == turn or @contest.game.turns == kept)
   } else {
     @contest == old @contest
@@ -231,10 +257,11 @@ fn Session.let_computer_play(edit self) -> List<Text> {
   lines
 }
 
-// Whether it's the same game with the same sides, and perhaps more moves.
+// Whether it's the same game with the same sides, and perhaps more moves but no new stop.
 spec fn goes_on_from(earlier: Contest, later: Contest) -> Bool {
   later.game.setup == earlier.game.setup
     and later.computer == earlier.computer
+    and later.game.is_stopped == earlier.game.is_stopped
     and earlier.game.turns.is_prefix_of(later.game.turns)
 }
 
