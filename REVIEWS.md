@@ -47,3 +47,43 @@ No bug was found. The points at the end are gaps that README.md or NOTES.md alre
      a win into a loss".
    - `handicap 1` says "Best play is now a draw.", and `stop` then prints "Strong wins by 1." before
      any move, by the head start alone.
+
+## 2027-01-09, at 6e0562a
+No bug was found. This review looked where the one above didn't, and its five points are still open.
+
+### What was tried
+- The picture, the table and the heap, read back on 24,225 boards against a count of each cell. They
+  came from 2,901 drawn setups of up to 26 pitchers, with dry and full pitchers, beaks longer than
+  the pitcher is deep, and sizes on both sides of the picture's limits. All agreed.
+- Typing each of those setups back in from its `New game:` line, which gave the same start. So did
+  2,198 handicaps, and each was then called fair as it is.
+- A real terminal: Ctrl-C at the prompt and while solving, Ctrl-D in and after a line, pausing and
+  resuming, arrow keys, pasted lines and a hangup. Also non-blocking pipes, a slow reader, and near
+  misses of the commands and options.
+- Long sessions: 400 games of `market` in one, and 300 of `random` in another. Every random setup
+  was solved, and no reply that was timed took over a third of a second.
+- The time of `moves`, `why`, `undo` and a reply to a bad move, in 6,384 drawn setups at the limit of
+  "small". No start or reply took over 4 s. In the second setup of point 2 above, `moves` took 3 s
+  and `why 2a` took 1 s, after the 26 s to start.
+- The computer's guesses against best play, in 18 games of named setups that were made too large
+  with stones that nobody can lift.
+
+### For the owner to decide
+6. **Should a handicap give Long back the first move, if Long lost it only for having no move?**
+   `tmp/main --play both porch heap=4,4,5 first=long` starts with Strong, since Long can lift nothing.
+   `handicap` offers "Long lifts pebbles up to size 4" as enough alone for a draw. `handicap 2` is a
+   draw, but Strong still begins. Make that change by hand, with
+   `new porch heap=4,4,5 first=long lifts=4,5`, and Long begins and wins by 6. It isn't counted as a
+   bug, since the `New game:` line says `first=strong` both before and after the handicap.
+7. **Should there be a way back from a slip of the keys?** `new`, `undo` and `retry` drop moves at
+   once, and nothing brings them back. A stop can't be taken back by itself either. With
+   `--play both`, after `1a` and `stop`, `retry 2` has no move to go to, and `undo` takes back the
+   `1a` too. After `stop` before any move, `undo` is refused and the game stays over. That's as the
+   ticket asks.
+8. **Should replaying one setup keep using more memory?** One session of `market`, replayed by `new`
+   with `moves` on each turn, reached 129 MB after 50 games and 609 MB after 400. With `new random`
+   it stayed under 50 MB. README.md says that nothing limits the memory that solving takes.
+
+Point 4 above also changes results. In `tmp/main orchard heap=1,1,2,3,3,3,5,5,6,7`, nobody can lift
+the two extra stones, so best play is still a win for Strong by 1. But the computer guesses, and as
+Strong it loses by 2 against best play. The review can't judge the move that lost it.
