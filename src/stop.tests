@@ -1,25 +1,10 @@
 // These tests type `stop` as a player does, and read the replies.
-import random
-import ./command { Side }
-import ./samples { setup_of }
-import ./session { Session }
+import ./conversation { Conversation, after_typing }
 
 const over = "The game is over. Type new for another."
 
-// Returns a session in which these lines have been typed.
-fn after_typing(words: Str, side: Side, lines: [Str]) -> Session {
-  var session = Session.new(setup_of(words), side, random.new(1))
-  _ = session.open()
-  for line in lines { _ = session.reply_to(line) }
-  session
-}
-
-fn Session.reply_to(edit self, line: Str) -> Text {
-  (@respond(line) else panic("it quit")).join("\n")
-}
-
 // Returns what `board` shows above its last line.
-fn Session.board(edit self) -> Text { @reply_to("board").cut_last('\n').0 }
+fn Conversation.board(edit self) -> Text { @reply_to("board").cut_last('\n').0 }
 
 test "two people stop, and the game is over with the sips drunk so far" {
   var session = after_typing("porch", :both, ["2b", "5b", "b"])

@@ -1,20 +1,5 @@
 // These tests ask `why` as a player does, and read the replies.
-import random
-import ./command { Side }
-import ./samples { setup_of }
-import ./session { Session }
-
-// Returns a session in which these lines have been typed.
-fn after_typing(words: Str, side: Side, lines: [Str]) -> Session {
-  var session = Session.new(setup_of(words), side, random.new(1))
-  _ = session.open()
-  for line in lines { _ = session.reply_to(line) }
-  session
-}
-
-fn Session.reply_to(edit self, line: Str) -> Text {
-  (@respond(line) else panic("it quit")).join("\n")
-}
+import ./conversation { Conversation, after_typing }
 
 fn porch_after_2b(head_start: Str = "", outcome: Str = "Long wins by 1") -> Text {
   """
@@ -116,7 +101,7 @@ test "a move that could be played now is explained, and not played" {
     """)
 }
 
-fn game_with_tied_mistakes() -> Session {
+fn game_with_tied_mistakes() -> Conversation {
   after_typing("pitchers=1x4:1,2x4:2 heap=2,4,4,4", :both, ["2a", "4b", "a", "b", "4b"])
 }
 
@@ -190,7 +175,7 @@ test "the differences leave out what was drunk before the move" {
     """)
 }
 
-fn finished_game() -> Session {
+fn finished_game() -> Conversation {
   after_typing("pitchers=1x4:2,2x4:3 heap=1,1,2,4", :both, ["2b", "1b", "a", "1b", "b", "4b"])
 }
 

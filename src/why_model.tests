@@ -1,13 +1,12 @@
 // Compares what `why`, `review` and `stop` print with text that's made from the plain model.
-import random
 import ./command { Side }
 import ./contest { Prediction }
+import ./conversation { Conversation, after_typing }
 import ./game { HeadStart, Setup }
 import ./model { Step }
 import ./phrases { move_name, outcome }
 import ./position { Crow, Position }
 import ./samples { Sample, setup_of }
-import ./session { Session }
 import ./setups
 
 // A game as the model sees it.
@@ -117,16 +116,6 @@ fn as_typed(text: Str) -> Text {
   text.replace(" gave ", " would give ").replace(" was ", " would be ")
 }
 
-fn opened(setup: Setup, side: Side) -> Session {
-  var session = Session.new(setup, side, random.new(1))
-  _ = session.open()
-  session
-}
-
-fn Session.reply_to(edit self, line: Str) -> Text {
-  (@respond(line) else panic("it quit")).join("\n")
-}
-
 test "every way of asking why gives the plain model's answer" (
   sample: Sample,
   crow: Crow,
@@ -137,7 +126,7 @@ test "every way of asking why gives the plain model's answer" (
 
   head_start = HeadStart { crow, sips: Int(sips) % 3 }
   setup = setup_of(setups.describe(Setup { position: sample.position(), head_start }))
-  var session = opened(setup, :both), story = Story { setup, steps: [] }
+  var session = after_typing(setups.describe(setup), :both, []), story = Story { setup, steps: [] }
   var answers = List<(Text, Text)>(), review = List<Text>(), worst = (0, 0)
   for index, pick in picks {
     steps = model.steps(story.position())
@@ -168,7 +157,7 @@ test "every way of asking why gives the plain model's answer" (
 }
 
 // Tries a stop where the story stands, which is on a player's turn.
-fn expect_stop(story: Story, side: Side, take session: Session) {
+fn expect_stop(story: Story, side: Side, take session: Conversation) {
   (board, review) = (session.reply_to("board"), session.reply_to("review"))
   reply = session.reply_to("stop")
   if side.computer is some(crow) and story.lead(crow) < story.final_lead(crow) {
@@ -200,7 +189,7 @@ test "a stop on any turn gives the plain model's result, unless it breaks a pred
 
   head_start = HeadStart { crow, sips: Int(sips) % 3 }
   setup = setup_of(setups.describe(Setup { position: sample.position(), head_start }))
-  var session = opened(setup, side), story = Story { setup, steps: [] }
+  var session = after_typing(setups.describe(setup), side, []), story = Story { setup, steps: [] }
   for pick in picks {
     steps = model.steps(story.position())
     if steps.is_empty() {
@@ -232,7 +221,7 @@ test "a player who asks why gets the same game as one who doesn't" (
   side: Side,
   picks: [(u8, u8); 16],
 ) {
-  var quiet = opened(setup_of("porch"), side), curious = copy quiet
+  var quiet = after_typing("porch", side, []), curious = copy quiet
   for (question, command) in picks {
     _ = curious.reply_to(questions[Int(question) % questions.size])
     line = commands[Int(command) % commands.size]
