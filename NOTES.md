@@ -14,7 +14,8 @@
 3. A crow drinks all that its beak reaches and no more, drops only a pebble that's in the heap and
    that it can lift, and never spills a pitcher.
 4. On a solved setup the computer gets at least the score it predicted, even in a stopped game.
-5. A handicap called fair produces a draw under best play.
+5. A handicap called fair produces a draw under best play. Typing a setup with just the change that
+   the handicap states gives the same game as taking it.
 6. A move is blamed for exactly the sips that it gave away, and a best move is never blamed.
 7. Every game ends, and only when neither crow can move or a player stops it.
 8. A position that's small enough to solve stays so after every move.
@@ -63,6 +64,10 @@
   that's changed by one, and one pebble more or fewer, of a size that's in the heap. One that makes
   the setup too large, or breaks the next rule, isn't offered. If only its head start makes a setup
   unfair, the one offer is to drop it.
+- A setup keeps the crow that it names first, Long by default, even if that crow has no move and is
+  skipped. Every handicap is judged and played with that crow first, except "moves first", which
+  names the other. The `New game:` line has `first=strong` exactly when the setup or its handicap
+  names Strong.
 - In every setup Long's beak is longer, Strong lifts more, and some crow has a move.
 - There are at most 26 pitchers, one for each letter. A width, height, pebble, beak or lift is from
   1 to 1,000. The heap has no limit.

@@ -1,7 +1,7 @@
-import ./game { HeadStart, Setup }
+import ./game { HeadStart }
 import ./model
 import ./position { Move }
-import ./samples { Sample, setup_of }
+import ./samples { Sample, setup_from, setup_of }
 
 const one_pebble = "pitchers=1x6:3,2x5:4 heap=2"
 
@@ -26,7 +26,7 @@ test "every hint in a game gives the plain model's result" (
   head_start: HeadStart,
   picks: [u8; 12],
 ) {
-  var solver = Solver.new(), game = Game.new(Setup { position: sample.position(), head_start })
+  var solver = Solver.new(), game = Game.new(setup_from(sample.position(), head_start))
   var lead = if head_start.crow == :long { head_start.sips } else { -head_start.sips }
   for pick in picks {
     before = copy game.position
@@ -49,11 +49,12 @@ test "each choice is listed with its cost" {
 }
 
 test "each choice costs what it does in the plain model" (sample: Sample) {
-  before = sample.position()
+  game = Game.new(setup_from(sample.position()))
+  before = game.position
   if before.is_over() { return }
 
   var solver = Solver.new()
-  lines = choices(Game.new(Setup { position: before }), edit solver)
+  lines = choices(game, edit solver)
   expect lines.size == before.moves().size
 
   sign = if before.turn == :long { 1 } else { -1 }

@@ -30,8 +30,8 @@ test "a pitcher that's too large to draw is only in the table" {
 }
 
 test "the largest picture is 20 rows deep and 72 columns wide" {
-  expect not picture(setup_of("pitchers=34x20:5").position).is_empty()
-  expect picture(setup_of(each("pitchers=35x20:5", "pitchers=34x21:5")).position).is_empty()
+  expect not picture(setup_of("pitchers=34x20:5").start()).is_empty()
+  expect picture(setup_of(each("pitchers=35x20:5", "pitchers=34x21:5")).start()).is_empty()
 }
 
 test "a head start is shown beside the crow that has it" {

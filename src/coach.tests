@@ -1,13 +1,12 @@
-import ./game { Setup }
 import ./model
-import ./samples { Sample, setup_of }
+import ./samples { Sample, setup_from, setup_of }
 
 test "it names the sips that a move gave away, and a better move" {
   var solver = Solver.new()
-  before = setup_of("pitchers=1x6:3,2x5:4 heap=2").position
+  before = setup_of("pitchers=1x6:3,2x5:4 heap=2").start()
   expect judge(Turn { before, move: :drop(2, 0) }, edit solver) == :gave_away(2, :drop(2, 1))
   expect judge(Turn { before, move: :drop(2, 1) }, edit solver) == :best
-  expect judge(Turn { before: setup_of("market").position, move: :drop(1, 0) }, edit solver)
+  expect judge(Turn { before: setup_of("market").start(), move: :drop(1, 0) }, edit solver)
     == :too_large
 }
 
@@ -15,7 +14,7 @@ test "the blame adds up to the gap between best play and the result" (
   sample: Sample,
   picks: [u8; 16],
 ) {
-  var solver = Solver.new(), game = Game.new(Setup { position: sample.position() })
+  var solver = Solver.new(), game = Game.new(setup_from(sample.position()))
   var expected = model.long_gain(sample.position())
   for pick in picks {
     moves = game.position.moves()

@@ -1,6 +1,5 @@
-import ./game { Setup }
 import ./model
-import ./samples { Sample, setup_of }
+import ./samples { Sample, setup_from, setup_of }
 
 // Returns the worst lead that the computer ends with, over every way that the player could go on
 // or stop.
@@ -22,7 +21,7 @@ fn worst_lead(take contest: Contest, crow: Crow, edit solver: Solver) -> Int {
 
 test "no line of play holds the computer below its prediction" (sample: Sample, crow: Crow) {
   var solver = Solver.new()
-  contest = Contest.new(Game.new(Setup { position: sample.position() }), crow, edit solver)
+  contest = Contest.new(Game.new(setup_from(sample.position())), crow, edit solver)
   gain = model.long_gain(sample.position())
   lead = if crow == :long { gain } else { -gain }
   expect contest.prediction == Prediction { crow, lead }

@@ -1,6 +1,6 @@
 // A game in progress: where it began, the moves so far and the score.
-import ./pitcher { Volume, max_measure }
-import ./position { Crow, Move, Position, all_stone, max_pitchers }
+import ./pitcher { Measure, Volume, max_measure }
+import ./position { Crow, Move, Pitchers, Position, Rules, all_stone, max_pitchers }
 
 pub const max_water = max_pitchers * max_measure * max_measure
 
@@ -13,7 +13,30 @@ pub fn HeadStart.lead(self, crow: Crow) -> Int {
   if crow == @crow { @sips } else { -@sips }
 }
 
-pub data Setup { position: Position, head_start: HeadStart = HeadStart {} }
+// What a player asked for. It keeps the crow that it names first even if that crow has no move,
+// since a handicap may give it one.
+pub data Setup {
+  rules: Rules,
+  pitchers: Pitchers,
+  heap: List<Measure>,
+  first: Crow = :long,
+  head_start: HeadStart = HeadStart {},
+}
+
+// Returns the position that play begins from.
+pub fn Setup.start(self) -> Position {
+  claim never panics
+  claim terminates
+  claim result.rules == @rules and result.pitchers == @pitchers
+  claim is_permutation(result.heap, @heap)
+
+  // The crow that's named first begins, unless it has no move.
+  claim (result.turn == @first) == result.can_move(@first)
+
+  var position = Position { rules: @rules, pitchers: @pitchers, heap: @heap, turn: @first }
+  position.tidy()
+  position
+}
 
 pub data Turn { before: Position, move: Move } where before.allows(move)
 
@@ -33,10 +56,10 @@ pub type Game {
   strong_drunk: Size,
 }
   // Water drunk plus water remaining always equals the starting amount.
-  claim @long_drunk + @strong_drunk + @position.water() == @setup.position.water()
+  claim @long_drunk + @strong_drunk + @position.water() == @setup.start().water()
 
   // No pebble appears or goes missing.
-  claim all_stone(@position) == all_stone(@setup.position)
+  claim all_stone(@position) == all_stone(@setup.start())
 
   // The recorded moves lead from the setup to the position in play, one after another.
   claim @position == @position_after(@turns.size)
@@ -57,7 +80,7 @@ pub type Game {
 
 // The position as it was when `count` moves had been played.
 pub spec fn Game.position_after(self, count: Int) -> Position {
-  reached(@setup.position, @turns[..count])
+  reached(@setup.start(), @turns[..count])
 }
 
 // The crow's score as it was when `count` moves had been played.
@@ -82,11 +105,11 @@ pub spec fn drunk_in(turns: [Played], crow: Crow) -> Int {
 }
 
 pub fn Game.new(take setup: Setup) -> Game {
-  claim result.setup == old setup and result.position == result.setup.position
+  claim result.setup == old setup and result.position == result.setup.start()
   claim result.turns.is_empty() and not result.is_stopped
   claim every crow: Crow { result.lead(crow) == result.setup.head_start.lead(crow) }
 
-  Game { setup, position: setup.position, turns: [], long_drunk: 0, strong_drunk: 0 }
+  Game { setup, position: setup.start(), turns: [], long_drunk: 0, strong_drunk: 0 }
 }
 
 pub fn Game.drunk(self, crow: Crow) -> Size {

@@ -1,8 +1,8 @@
-import ./samples { Sample, two_pitchers }
+import ./samples { Sample, setup_from, two_pitchers }
 
 test "the lead counts both crows' sips and the head start" {
   head_start = HeadStart { crow: :strong, sips: 3 }
-  var game = Game.new(Setup { position: two_pitchers(), head_start })
+  var game = Game.new(setup_from(two_pitchers(), head_start))
   game.play(:drop(2, 0))
   game.play(:drink(0))
   game.play(:drop(2, 1))
@@ -17,7 +17,7 @@ test "a replay gives each earlier state of the game" (
   head_start: HeadStart,
   picks: [u8; 12],
 ) {
-  var game = Game.new(Setup { position: sample.position(), head_start }), states = List<Game>()
+  var game = Game.new(setup_from(sample.position(), head_start)), states = List<Game>()
   for pick in picks {
     states.push(game)
     moves = game.position.moves()
@@ -29,7 +29,7 @@ test "a replay gives each earlier state of the game" (
 }
 
 test "a stopped game is over as it stands, and a replay of it isn't" {
-  var game = Game.new(Setup { position: two_pitchers() })
+  var game = Game.new(setup_from(two_pitchers()))
   game.play(:drop(2, 0))
   game.play(:drink(0))
   before = copy game

@@ -2,7 +2,7 @@
 import ./contest { final_lead }
 import ./game { Game, HeadStart, Setup }
 import ./pitcher { Measure }
-import ./position { Body, Crow, Position }
+import ./position { Body, Crow }
 import ./setups
 import ./solver { Solver, is_small, is_within_effort, worth_to }
 
@@ -15,7 +15,7 @@ pub type Handicap =
   | extra_pebble(Measure)
 
 pub spec fn long_lead(setup: Setup) -> Int {
-  setup.head_start.lead(:long) + worth_to(:long, setup.position)
+  setup.head_start.lead(:long) + worth_to(:long, setup.start())
 }
 
 // The setup is the one to play, with the handicap already in it.
@@ -24,36 +24,35 @@ pub type Offer { pub readonly handicap: Handicap, pub readonly setup: Setup }
   claim long_lead(@setup) == 0
 
   // The computer can solve it, so it will hold a player to that draw.
-  claim is_within_effort(@setup.position)
+  claim is_within_effort(@setup.start())
 
 pub proof fn an_offered_game_is_a_draw(offer: Offer, crow: Crow) {
   claim final_lead(Game.new(offer.setup), crow) == 0
 }
 
-// Whether `setup` starts from `position` with the handicap's change, and with no other. As in any
-// setup, the order of the heap doesn't count, and a crow that has no move doesn't begin.
-pub spec fn is_applied(position: Position, handicap: Handicap, setup: Setup) -> Bool {
-  changed = setup.position
-  first = if handicap is :first_move(crow) { crow } else { position.turn }
+// Whether `changed` is the setup with the handicap's change, and with no other. As in any setup,
+// the order of the heap doesn't count.
+pub spec fn is_applied(setup: Setup, handicap: Handicap, changed: Setup) -> Bool {
+  first = if handicap is :first_move(crow) { crow } else { setup.first }
   has_heap = match handicap {
-    :without_pebble(pebble) => is_permutation(changed.heap + [pebble], position.heap)
-    :extra_pebble(pebble) => is_permutation(changed.heap, position.heap + [pebble])
-    else => is_permutation(changed.heap, position.heap)
+    :without_pebble(pebble) => is_permutation(changed.heap + [pebble], setup.heap)
+    :extra_pebble(pebble) => is_permutation(changed.heap, setup.heap + [pebble])
+    else => is_permutation(changed.heap, setup.heap)
   }
 
   has_head_start = if handicap is :head_start(given) {
-    setup.head_start == given
+    changed.head_start == given
   } else {
-    setup.head_start.sips == 0
+    changed.head_start.sips == 0
   }
 
   has_heap
     and has_head_start
-    and changed.pitchers == position.pitchers
-    and (changed.turn == first or not changed.can_move(first))
-    and changed.rules.has_splash == position.rules.has_splash
-    and changed.rules.long == body_with(handicap, :long, position.rules.long)
-    and changed.rules.strong == body_with(handicap, :strong, position.rules.strong)
+    and changed.pitchers == setup.pitchers
+    and changed.first == first
+    and changed.rules.has_splash == setup.rules.has_splash
+    and changed.rules.long == body_with(handicap, :long, setup.rules.long)
+    and changed.rules.strong == body_with(handicap, :strong, setup.rules.strong)
 }
 
 spec fn body_with(handicap: Handicap, crow: Crow, body: Body) -> Body {
@@ -65,18 +64,18 @@ spec fn body_with(handicap: Handicap, crow: Crow, body: Body) -> Body {
 }
 
 // The handicaps that are tried, besides a head start.
-pub spec fn is_tried(position: Position, handicap: Handicap) -> Bool {
+pub spec fn is_tried(setup: Setup, handicap: Handicap) -> Bool {
   match handicap {
     :head_start(_) => false
-    :first_move(crow) => crow != position.turn
-    :beak(crow, rows) => (rows - position.rules.body(crow).beak).abs() == 1
-    :lift(crow, largest) => (largest - position.rules.body(crow).lift).abs() == 1
-    :without_pebble(pebble) | :extra_pebble(pebble) => position.heap.has(pebble)
+    :first_move(crow) => crow != setup.first
+    :beak(crow, rows) => (rows - setup.rules.body(crow).beak).abs() == 1
+    :lift(crow, largest) => (largest - setup.rules.body(crow).lift).abs() == 1
+    :without_pebble(pebble) | :extra_pebble(pebble) => setup.heap.has(pebble)
   }
 }
 
 pub spec fn can_be_offered(setup: Setup) -> Bool {
-  setups.is_playable(setup.position) and is_within_effort(setup.position) and long_lead(setup) == 0
+  setups.is_playable(setup.start()) and is_within_effort(setup.start()) and long_lead(setup) == 0
 }
 
 // How a setup ends under best play, and the ways to even it up.
@@ -94,7 +93,7 @@ pub spec fn Survey.covers(self, setup: Setup) -> Bool {
 
 // Each handicap replaces any head start that the setup has.
 pub fn survey(setup: Setup, edit solver: Solver) -> Survey? {
-  claim (result is not none) == is_within_effort(setup.position)
+  claim (result is not none) == is_within_effort(setup.start())
   claim if result is some(found) {
     found.setup == setup
       and found.long_lead == long_lead(setup)
@@ -103,15 +102,15 @@ pub fn survey(setup: Setup, edit solver: Solver) -> Survey? {
 
   // Each offer's setup is the one that its handicap describes.
   claim if result is some(found) {
-    every offer in found.offers { is_applied(setup.position, offer.handicap, offer.setup) }
+    every offer in found.offers { is_applied(setup, offer.handicap, offer.setup) }
   }
 
   // No handicap makes a draw by leaving nothing to play.
   claim if result is some(found)
-      and setups.is_playable(setup.position)
-      and not setup.position.is_over() {
+      and setups.is_playable(setup.start())
+      and not setup.start().is_over() {
     every offer in found.offers {
-      setups.is_playable(offer.setup.position) and not offer.setup.position.is_over()
+      setups.is_playable(offer.setup.start()) and not offer.setup.start().is_over()
     }
   }
 
@@ -121,50 +120,50 @@ pub fn survey(setup: Setup, edit solver: Solver) -> Survey? {
   }
 
   // No other fair handicap is left out, unless only its head start makes the setup unfair.
-  claim if result is some(found) and found.long_lead != 0 and worth_to(:long, setup.position) != 0 {
+  claim if result is some(found) and found.long_lead != 0 and worth_to(:long, setup.start()) != 0 {
     every handicap: Handicap {
-      if is_tried(setup.position, handicap) and can_be_offered(apply(setup.position, handicap)) {
+      if is_tried(setup, handicap) and can_be_offered(apply(setup, handicap)) {
         any offer in found.offers { offer.handicap == handicap }
       }
     }
   }
 
-  position = setup.position
-  if not is_small(position) { return none }
+  start = setup.start()
+  if not is_small(start) { return none }
 
-  gain = solver.solve(:long, position)
+  gain = solver.solve(:long, start)
   lead = setup.head_start.lead(:long) + gain
   if lead == 0 { return Survey { setup, long_lead: 0, offers: [] } }
 
   head_start = HeadStart { crow: if gain > 0 { :strong } else { :long }, sips: gain.abs() }
   var offers: List<Offer> = [
-    Offer { handicap: :head_start(head_start), setup: Setup { position, head_start } },
+    Offer { handicap: :head_start(head_start), setup: Setup { ..setup, head_start } },
   ]
   if gain != 0 {
-    offers += candidates(position).filter_map(handicap => offer_if_fair(position, handicap))
+    offers += candidates(setup).filter_map(handicap => offer_if_fair(setup, handicap))
   }
 
   Survey { setup, long_lead: lead, offers }
 }
 
 // Lists the smallest changes of each kind, whether or not they help.
-fn candidates(position: Position) -> List<Handicap> {
-  claim every handicap: Handicap { result.has(handicap) == is_tried(position, handicap) }
+fn candidates(setup: Setup) -> List<Handicap> {
+  claim every handicap: Handicap { result.has(handicap) == is_tried(setup, handicap) }
 
-  var handicaps: List<Handicap> = [:first_move(position.turn.rival())]
-  handicaps += body_changes(position, :long) + body_changes(position, :strong)
-  handicaps + heap_changes(position)
+  var handicaps: List<Handicap> = [:first_move(setup.first.rival())]
+  handicaps += body_changes(setup, :long) + body_changes(setup, :strong)
+  handicaps + heap_changes(setup)
 }
 
-fn body_changes(position: Position, crow: Crow) -> List<Handicap> {
+fn body_changes(setup: Setup, crow: Crow) -> List<Handicap> {
   claim every handicap: Handicap {
     result.has(handicap)
       == (handicap is :beak(whose, _) | :lift(whose, _)
         and whose == crow
-        and is_tried(position, handicap))
+        and is_tried(setup, handicap))
   }
 
-  body = position.rules.body(crow)
+  body = setup.rules.body(crow)
   var handicaps = List<Handicap>()
   for step in [1, -1] {
     if Measure.of(body.beak + step) is some(rows) { handicaps.push(:beak(crow, rows)) }
@@ -174,13 +173,13 @@ fn body_changes(position: Position, crow: Crow) -> List<Handicap> {
   handicaps
 }
 
-fn heap_changes(position: Position) -> List<Handicap> {
+fn heap_changes(setup: Setup) -> List<Handicap> {
   claim every handicap: Handicap {
     result.has(handicap)
-      == (handicap is :without_pebble(_) | :extra_pebble(_) and is_tried(position, handicap))
+      == (handicap is :without_pebble(_) | :extra_pebble(_) and is_tried(setup, handicap))
   }
 
-  sizes = Set.of(position.heap.sorted())
+  sizes = Set.of(setup.heap.sorted())
   var handicaps = List<Handicap>()
   for pebble in sizes {
     invariant every handicap: Handicap {
@@ -197,40 +196,41 @@ fn heap_changes(position: Position) -> List<Handicap> {
   handicaps
 }
 
-fn offer_if_fair(position: Position, handicap: Handicap) -> Offer? {
-  proved require is_tried(position, handicap)
-  claim (result is not none) == can_be_offered(apply(position, handicap))
+fn offer_if_fair(setup: Setup, handicap: Handicap) -> Offer? {
+  proved require is_tried(setup, handicap)
+  claim (result is not none) == can_be_offered(apply(setup, handicap))
   claim if result is some(offer) {
-    offer.handicap == handicap and offer.setup == apply(position, handicap)
+    offer.handicap == handicap and offer.setup == apply(setup, handicap)
   }
 
-  setup = apply(position, handicap)
-  if setups.flaw(setup.position) is not none or not is_small(setup.position) { return none }
+  changed = apply(setup, handicap)
+  start = changed.start()
+  if setups.flaw(start) is not none or not is_small(start) { return none }
 
   // Each candidate has its own solver, so that only one table is in memory at a time.
   var solver = Solver.new()
-  is_fair = solver.has_worth(:long, setup.position, -setup.head_start.lead(:long))
-  if is_fair { Offer { handicap, setup } } else { none }
+  is_fair = solver.has_worth(:long, start, -changed.head_start.lead(:long))
+  if is_fair { Offer { handicap, setup: changed } } else { none }
 }
 
-fn apply(position: Position, handicap: Handicap) -> Setup {
-  proved require if handicap is :without_pebble(pebble) { position.heap.has(pebble) }
-  claim is_applied(position, handicap, result)
-  claim if setups.is_playable(result.position) { not result.position.is_over() }
+fn apply(setup: Setup, handicap: Handicap) -> Setup {
+  proved require if handicap is :without_pebble(pebble) { setup.heap.has(pebble) }
+  claim is_applied(setup, handicap, result)
+  claim if setups.is_playable(result.start()) { not result.start().is_over() }
 
-  var setup = Setup { position }
-  edit changed = setup.position
+  var changed = Setup { ..setup, head_start: HeadStart {} }
   match handicap {
-    :head_start(head_start) => setup.head_start = head_start
-    :first_move(crow) => changed.turn = crow
+    :head_start(head_start) => changed.head_start = head_start
+    :first_move(crow) => changed.first = crow
     :beak(:long, rows) => changed.rules.long.beak = rows
     :beak(:strong, rows) => changed.rules.strong.beak = rows
     :lift(:long, largest) => changed.rules.long.lift = largest
     :lift(:strong, largest) => changed.rules.strong.lift = largest
-    :without_pebble(pebble) => changed.remove_pebble(pebble)
+    :without_pebble(pebble) =>
+      _ = changed.heap.remove(changed.heap.find(pebble) else panic("the pebble is in the heap"))
     :extra_pebble(pebble) => changed.heap.push(pebble)
   }
 
-  setup.position.tidy()
-  setup
+  changed.heap.sort()
+  changed
 }

@@ -1,5 +1,5 @@
 import ./model
-import ./samples { Sample, setup_of }
+import ./samples { Sample, setup_from, setup_of }
 
 fn survey_of(words: Str) -> Survey? {
   var solver = Solver.new()
@@ -8,17 +8,17 @@ fn survey_of(words: Str) -> Survey? {
 
 test "each offer is a draw in the plain model" (sample: Sample) {
   var solver = Solver.new()
-  found = survey(Setup { position: sample.position() }, edit solver) else panic("a sample is small")
+  found = survey(setup_from(sample.position()), edit solver) else panic("a sample is small")
   expect found.long_lead == model.long_gain(sample.position())
   for offer in found.offers {
     head_start = offer.setup.head_start
     extra = if head_start.crow == :long { head_start.sips } else { -head_start.sips }
-    expect model.long_gain(offer.setup.position) + extra == 0
+    expect model.long_gain(model.laid_out(offer.setup)) + extra == 0
   }
 }
 
 test "each handicap changes just what it says" {
-  porch = setup_of("porch").position
+  porch = setup_of("porch")
   expect apply(porch, :head_start(HeadStart { crow: :strong, sips: 2 }))
     == setup_of("porch head-start=strong:2")
   expect apply(porch, :first_move(:strong)) == setup_of("porch first=strong")
@@ -37,5 +37,5 @@ test "a fair setup needs no handicap, and a large one can't be given one" {
 
 test "a game with no moves isn't offered as a draw" {
   found = survey_of("pitchers=2x5:4 heap=1") else panic("it's small")
-  expect found.offers.all(offer => not offer.setup.position.is_over())
+  expect found.offers.all(offer => not offer.setup.start().is_over())
 }

@@ -1,5 +1,6 @@
 // A slow, plain model of best play, written from the rules as README.md words them. It reads a
 // position's fields, and calls none of the game's code.
+import ./game { Setup }
 import ./position { Crow, Move, Position }
 
 fn other(crow: Crow) -> Crow {
@@ -80,4 +81,9 @@ pub fn line_after(first: Step) -> List<Step> {
   while best_step(line[line.size - 1].next) is some(step) { line.push(step) }
   while line.size > 1 and line[line.size - 1].sips == 0 { _ = line.pop() }
   line
+}
+
+// Lays a setup out as it's named. The functions above skip a crow that has no move.
+pub fn laid_out(setup: Setup) -> Position {
+  Position { rules: setup.rules, pitchers: setup.pitchers, heap: setup.heap, turn: setup.first }
 }

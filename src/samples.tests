@@ -1,6 +1,6 @@
 // Small positions for the other tests.
 import random
-import ./game { Setup }
+import ./game { HeadStart, Setup }
 import ./pitcher { Pitcher }
 import ./position { Body, Crow, Position, Rules }
 import ./setups
@@ -53,4 +53,10 @@ pub fn Sample.position(self) -> Position {
 pub fn setup_of(words: Str) -> Setup {
   var rng = random.new(1)
   setups.parse(words, edit rng)
+}
+
+// Returns the setup that names this position's crow first.
+pub fn setup_from(position: Position, head_start: HeadStart = HeadStart {}) -> Setup {
+  Position { rules, pitchers, heap, turn } = position
+  Setup { rules, pitchers, heap: heap.sorted(), first: turn, head_start }
 }

@@ -96,12 +96,12 @@ fn Session.start(edit self, setup: Setup, computer: Crow?) -> List<Text> {
   claim not @contest.game.is_stopped
 
   // Nothing that was played before counts against the new game.
-  claim if is_within_effort(setup.position) {
+  claim if is_within_effort(setup.start()) {
     final_lead(@contest.game, :long) == handicap.long_lead(setup)
   }
 
   // What the solver knows about another setup would only take up memory.
-  if setup.position != @contest.game.setup.position { @solver = Solver.new() }
+  if setup.start() != @contest.game.setup.start() { @solver = Solver.new() }
 
   @contest = Contest.new(Game.new(setup), computer, edit @solver)
   @introduce()

@@ -1,6 +1,6 @@
 import ./game { HeadStart }
 import ./model
-import ./samples { Sample, setup_of }
+import ./samples { Sample, setup_from, setup_of }
 
 fn opened(words: Str, side: Side = :both) -> Session {
   var session = Session.new(setup_of(words), side, random.new(1))
@@ -284,11 +284,10 @@ test "the list names the handicap in play, and another one takes it back" {
 // was before any handicap.
 fn as_told(setup: Setup, sentence: Str, named: Setup) -> Setup {
   var told = copy setup
-  edit position = told.position
   words = sentence.replace("'s", "").lower_ascii().words().map(word => copy word)
   number = words.filter_map(word => word.to_int()).first() else 0
   crow = Crow.from_name(words[0]) else :long
-  edit body = if crow == :long { position.rules.long } else { position.rules.strong }
+  edit body = if crow == :long { told.rules.long } else { told.rules.strong }
   match words.map(word => word[..]) {
     ["the", "last", "handicap", "is", "taken", "back"] => return copy named
     ["nobody", "gets", "a", "head", "start"] => told.head_start.sips = 0
@@ -300,11 +299,12 @@ fn as_told(setup: Setup, sentence: Str, named: Setup) -> Setup {
       expect told.head_start.sips == 0
       told.head_start = HeadStart { crow, sips: number }
     }
-    [_, "moves", "first"] => position.turn = crow
+    [_, "moves", "first"] => told.first = crow
     [_, "beak", "reaches", _, _] => body.beak = number
     [_, "lifts", "pebbles", ..] => body.lift = number
-    [.., "added", "to", "the", "heap"] => position.heap.push(number)
-    [.., "taken", "from", "the", "heap"] => position.remove_pebble(number)
+    [.., "added", "to", "the", "heap"] => told.heap.push(number)
+    [.., "taken", "from", "the", "heap"] =>
+      _ = told.heap.remove(told.heap.find(number) else panic("it has no such pebble"))
     ["best", "play", "is", "now", "a", "draw"] => {}
     else => panic("the test can't read '{sentence}'")
   }
@@ -313,7 +313,7 @@ fn as_told(setup: Setup, sentence: Str, named: Setup) -> Setup {
 }
 
 fn best_outcome(setup: Setup) -> Text {
-  phrases.outcome(setup.head_start.lead(:long) + model.long_gain(setup.position))
+  phrases.outcome(setup.head_start.lead(:long) + model.long_gain(model.laid_out(setup)))
 }
 
 test "handicaps change the game just as the player is told" (
@@ -325,7 +325,7 @@ test "handicaps change the game just as the player is told" (
   if sample.position().is_over() { return }
 
   head_start = HeadStart { crow, sips: Int(sips) % 3 }
-  var session = opened(setups.describe(Setup { position: sample.position(), head_start }))
+  var session = opened(setups.describe(setup_from(sample.position(), head_start)))
   named = copy session.contest.game.setup
   for pick in picks {
     var expected = copy session.contest.game.setup

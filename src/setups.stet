@@ -69,18 +69,13 @@ pub fn flaw(position: Position) -> Problem? {
 
 // Reads a setup's name, which is garden if it's left out, and then any changes to it.
 pub fn parse(text: Str, edit rng: random.Rng) -> Setup {
-  claim if succeeds {
-    is_playable(result.position) and not result.position.is_over()
-  }
+  claim if succeeds { is_playable(result.start()) and not result.start().is_over() }
 
-  var setup = Setup {
-    position: Position { rules: usual_rules, pitchers: [], heap: [], turn: :long },
-  }
-
+  var setup = Setup { rules: usual_rules, pitchers: [], heap: [] }
   apply_words(edit setup, Named.garden.words)
   for index, word in text.words().list() {
     if index == 0 and word == "random" {
-      deal(edit setup.position, edit rng)
+      deal(edit setup, edit rng)
     } else if index == 0 and Named.from_name(word) is some(named) {
       apply_words(edit setup, named.words)
     } else {
@@ -88,22 +83,23 @@ pub fn parse(text: Str, edit rng: random.Rng) -> Setup {
     }
   }
 
-  if flaw(setup.position) is some(problem) { fail problem }
-  setup.position.tidy()
+  // With their heaps sorted, setups that give the same game compare as equal.
+  setup.heap.sort()
+  if flaw(setup.start()) is some(problem) { fail problem }
   setup
 }
 
 // Deals three pitchers whose water is a little below Long's beak, five light pebbles and two
 // stones.
-fn deal(edit position: Position, edit rng: random.Rng) {
-  position.pitchers = [1, 2, 3].map(width => {
+fn deal(edit setup: Setup, edit rng: random.Rng) {
+  setup.pitchers = [1, 2, 3].map(width => {
     height = rng.between(5, 7)
     Pitcher { width, height, water: (height - 3) * width - rng.between(0, width) }
   })
 
-  position.heap.clear()
-  for _ in 0..5 { position.heap.push(rng.between(1, 3)) }
-  for _ in 0..2 { position.heap.push(rng.between(4, 5)) }
+  setup.heap.clear()
+  for _ in 0..5 { setup.heap.push(rng.between(1, 3)) }
+  for _ in 0..2 { setup.heap.push(rng.between(4, 5)) }
 }
 
 fn apply_words(edit setup: Setup, words: Str) {
@@ -115,20 +111,19 @@ fn apply_words(edit setup: Setup, words: Str) {
 }
 
 fn apply(edit setup: Setup, key: Key, value: Str) {
-  edit position = setup.position
   match key {
     :pitchers => {
       pitchers = value.split(',').map(text => parse_pitcher(text))
       if pitchers.size > max_pitchers { fail Problem.too_many_pitchers }
-      position.pitchers = pitchers
+      setup.pitchers = pitchers
     }
-    :heap => position.heap = if value.is_empty() { [] } else { parse_measures(key, value) }
-    :beaks => (position.rules.long.beak, position.rules.strong.beak) = parse_pair(key, value)
-    :lifts => (position.rules.long.lift, position.rules.strong.lift) = parse_pair(key, value)
-    :first => position.turn = Crow.from_name(value) else fail Problem.bad_value(key)
+    :heap => setup.heap = if value.is_empty() { [] } else { parse_measures(key, value) }
+    :beaks => (setup.rules.long.beak, setup.rules.strong.beak) = parse_pair(key, value)
+    :lifts => (setup.rules.long.lift, setup.rules.strong.lift) = parse_pair(key, value)
+    :first => setup.first = Crow.from_name(value) else fail Problem.bad_value(key)
     :splash => {
       if value != "yes" and value != "no" { fail Problem.bad_value(key) }
-      position.rules.has_splash = value == "yes"
+      setup.rules.has_splash = value == "yes"
     }
     :head_start => setup.head_start = parse_head_start(value) else fail Problem.bad_value(key)
   }
@@ -166,10 +161,9 @@ fn parse_head_start(text: Str) -> HeadStart? {
 
 // Returns the words that give this setup again, leaving out what's as usual.
 pub fn describe(setup: Setup) -> Text {
-  position = setup.position
-  (long, strong) = (position.rules.long, position.rules.strong)
-  pitchers = position.pitchers.map(pitcher => "{pitcher.width}x{pitcher.height}:{pitcher.water}")
-  heap = position.heap.sorted().map(pebble => "{pebble}")
+  (long, strong) = (setup.rules.long, setup.rules.strong)
+  pitchers = setup.pitchers.map(pitcher => "{pitcher.width}x{pitcher.height}:{pitcher.water}")
+  heap = setup.heap.sorted().map(pebble => "{pebble}")
   var words = "pitchers={pitchers.join(",")} heap={heap.join(",")}"
 
   if (long.beak, strong.beak) != (usual_rules.long.beak, usual_rules.strong.beak) {
@@ -180,8 +174,8 @@ pub fn describe(setup: Setup) -> Text {
     words += " lifts={long.lift},{strong.lift}"
   }
 
-  if position.turn == :strong { words += " first=strong" }
-  if not position.rules.has_splash { words += " splash=no" }
+  if setup.first == :strong { words += " first=strong" }
+  if not setup.rules.has_splash { words += " splash=no" }
   if setup.head_start.sips > 0 {
     words += " head-start={setup.head_start.crow.name}:{setup.head_start.sips}"
   }

@@ -1,20 +1,21 @@
-import ./samples { Sample, setup_of, two_pitchers }
+import ./samples { Sample, setup_from, setup_of, two_pitchers }
 import ./solver { Solver }
 
 test "words change the named setup, or else the garden" {
-  expect setup_of("pitchers=1x6:3,2x5:4 heap=2,1,4,2") == Setup { position: two_pitchers() }
+  expect setup_of("pitchers=1x6:3,2x5:4 heap=2,1,4,2") == setup_from(two_pitchers())
   expect setup_of("") == setup_of("garden")
-  expect setup_of("porch heap=2").position == Position { ..setup_of("porch").position, heap: [2] }
+  expect setup_of("porch heap=2") == Setup { ..setup_of("porch"), heap: [2] }
   expect setup_of("head-start=strong:2").head_start == HeadStart { crow: :strong, sips: 2 }
-  expect setup_of("beaks=5,1 lifts=2,4 splash=no").position.rules == Rules {
+  expect setup_of("beaks=5,1 lifts=2,4 splash=no").rules == Rules {
     long: Body { beak: 5, lift: 2 },
     strong: Body { beak: 1, lift: 4 },
     has_splash: false,
   }
 }
 
-test "a crow that has no first move doesn't begin" {
-  expect setup_of("first=long heap=5").position.turn == :strong
+test "a crow that has no first move doesn't begin, but is still the one that's named" {
+  expect setup_of("first=long heap=5").first == :long
+  expect setup_of("first=long heap=5").start().turn == :strong
 }
 
 test "a bad setup is refused with its reason" {
@@ -47,10 +48,9 @@ test "other values in the wrong form are refused" {
 }
 
 test "a setup's description reads back" (sample: Sample, head_start: HeadStart) {
-  var setup = Setup { position: sample.position(), head_start }
+  var setup = setup_from(sample.position(), head_start)
   if head_start.sips == 0 { setup.head_start = HeadStart {} }
-  setup.position.tidy()
-  if setup.position.is_over() {
+  if setup.start().is_over() {
     expect setup_of(describe(setup)) fails :no_moves
   } else {
     expect setup_of(describe(setup)) == setup
@@ -59,20 +59,20 @@ test "a setup's description reads back" (sample: Sample, head_start: HeadStart) 
 
 test "a random setup can be played and solved" (seed: u64) {
   var rng = random.new(seed)
-  position = parse("random", edit rng).position
+  position = parse("random", edit rng).start()
   expect not position.is_over() and solver.is_small(position)
 }
 
 test "the named setups are as their summaries say" {
   var solver = Solver.new()
-  expect solver.solve(:long, setup_of("porch").position) == 1
-  expect solver.solve(:strong, setup_of("orchard").position) == 1
+  expect solver.solve(:long, setup_of("porch").start()) == 1
+  expect solver.solve(:strong, setup_of("orchard").start()) == 1
 
-  garden = setup_of("garden").position
+  garden = setup_of("garden").start()
   expect garden.moves().filter(move => solver.solve(:long, garden.after(move)) > 0).size == 1
 }
 
 test "only the market is too large to solve" {
   named = each(Named.all)
-  expect solver.is_small(setup_of(named.name).position) == (named != :market)
+  expect solver.is_small(setup_of(named.name).start()) == (named != :market)
 }

@@ -6,13 +6,13 @@ import ./game { HeadStart, Setup }
 import ./model { Step }
 import ./phrases { move_name, outcome }
 import ./position { Crow, Position }
-import ./samples { Sample, setup_of }
+import ./samples { Sample, setup_from, setup_of }
 import ./setups
 
 // A game as the model sees it.
 data Story { setup: Setup, steps: List<Step> }
 
-fn Story.position(self) -> Position { @steps.last()?.next else @setup.position }
+fn Story.position(self) -> Position { @steps.last()?.next else model.laid_out(@setup) }
 
 fn Story.with_steps(self, more: [Step]) -> Story { Story { ..self, steps: @steps + more } }
 
@@ -125,7 +125,7 @@ test "every way of asking why gives the plain model's answer" (
   if sample.position().is_over() { return }
 
   head_start = HeadStart { crow, sips: Int(sips) % 3 }
-  setup = setup_of(setups.describe(Setup { position: sample.position(), head_start }))
+  setup = setup_of(setups.describe(setup_from(sample.position(), head_start)))
   var session = after_typing(setups.describe(setup), :both, []), story = Story { setup, steps: [] }
   var answers = List<(Text, Text)>(), review = List<Text>(), worst = (0, 0)
   for index, pick in picks {
@@ -188,7 +188,7 @@ test "a stop on any turn gives the plain model's result, unless it breaks a pred
   if sample.position().is_over() { return }
 
   head_start = HeadStart { crow, sips: Int(sips) % 3 }
-  setup = setup_of(setups.describe(Setup { position: sample.position(), head_start }))
+  setup = setup_of(setups.describe(setup_from(sample.position(), head_start)))
   var session = after_typing(setups.describe(setup), side, []), story = Story { setup, steps: [] }
   for pick in picks {
     steps = model.steps(story.position())

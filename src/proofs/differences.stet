@@ -35,7 +35,7 @@ proof fn pitchers_hold_every_sip(start: Game, move: Move, line: Line, crow: Crow
 
 proof fn pitchers_stay(game: Game, count: Int) {
   require 0 <= count <= game.turns.size
-  claim game.position_after(count).pitchers.size == game.setup.position.pitchers.size
+  claim game.position_after(count).pitchers.size == game.setup.pitchers.size
 
   if count > 0 { pitchers_stay(game, count - 1) }
 }
