@@ -1,4 +1,5 @@
 // These tests add pebbles that are too heavy for both crows, which should change no answer.
+import ./command { Side }
 import ./conversation { after_typing }
 
 test "the computer solves the orchard with two more stones, and wins it" {
@@ -36,4 +37,40 @@ test "the garden with two more stones has the garden's handicaps and hint" {
     You're Long and I'm Strong. I've solved this setup, and I'll get at least a draw.
     1. Strong drops 1 in c.
     """)
+}
+
+// No handicap lets a crow lift one of these. The list is repeated, to make heaps of any size.
+type Stones = List<Stone> where 1 <= it.size <= 12
+type Stone = Int where 7 <= it <= 1000
+
+const commands: List<Text> = [
+  "1a", "1b", "2a", "2b", "3b", "4b", "5b", "a", "b", "hint", "moves", "review", "why", "why 1",
+  "why 2b", "handicap", "handicap 2", "undo", "stop", "play strong",
+]
+
+// Leaves out the two lines that list the pebbles.
+fn answers(reply: Str) -> List<Str> {
+  reply.lines().filter(line => not line.starts_with("Heap:") and not line.starts_with("New game:"))
+}
+
+test "stones that nobody can lift change no answer, in a small game or a large one" (
+  side: Side,
+  stones: Stones,
+  copies: u8,
+  picks: [u8; 12],
+) {
+  words =
+    each("porch heap=1,1,2,3,5", "pitchers=1x6:3,1x6:3,2x5:4,2x6:3,2x4:1,3x4:2 heap=1,2,3,4,5")
+  extra = stones.map(stone => ",{stone}").join("").repeat(1 + Int(copies))
+  var plain = after_typing(words, side, []), heavy = after_typing(words + extra, side, [])
+  for line in ["hint"] + picks.map(pick => commands[Int(pick) % commands.size]) {
+    (reply, expected) = (heavy.reply_to(line), plain.reply_to(line))
+    expect answers(reply) == answers(expected)
+  }
+
+  // They're still shown, and can't be dropped.
+  shown = List.filled(1 + Int(copies), stones).flat_map(some_stones => some_stones).sorted()
+  expect heavy.reply_to("play both")
+    .contains(" and {shown.map(stone => "{stone}").join(" ")} (too heavy for both)\n")
+  expect heavy.reply_to("{stones[0]}a").contains(" can't lift more than ")
 }

@@ -61,6 +61,14 @@ def test_setups_that_are_only_just_small(rng):
             heap.pop()
 
 
+def test_stones_that_nobody_can_lift():
+    """Without them this takes about 60 MB. Solving a setup again for each of their sizes takes minutes."""
+    setup = "pitchers=2x200:324 beaks=61,26 lifts=12,30 heap=2,5,9,11,12,12,13,15,17,18,19,24"
+    for stones in [commas([32] * 1000), commas([*range(32, 1001)] * 20)]:
+        assert "I've solved this setup" in run(f"{setup},26,{stones}", max_megabytes=90)
+        assert "handicap 1: " in run(f"{setup},{stones}", typed="handicap\n")
+
+
 def test_a_player_who_can_lift_nothing():
     pitchers = commas(["1000x1000:5"] * 26)
     output = run(f"pitchers={pitchers} heap={commas(range(4, 804))} lifts=3,1000 splash=no")
@@ -96,6 +104,7 @@ def test_long_games_with_a_large_heap():
 
 test_much_water()
 test_setups_that_are_only_just_small(random.Random(1))
+test_stones_that_nobody_can_lift()
 test_a_player_who_can_lift_nothing()
 test_guesses_whoever_is_stuck()
 test_a_long_run_of_splashes()
