@@ -29,9 +29,13 @@
     with it.
 13. Stopping isn't a move. It has no number, is never blamed, and is no part of best play, so the
     computer never stops and no hint suggests it.
+14. Pebbles that nobody can lift never change whether a position is solved, or its predictions,
+    hints and verdicts.
 
 ## Other rules
 - A pebble may be dropped in a dry pitcher, which is a way to spend a turn.
+- Pebbles that nobody can lift change no guess either. They're still shown, dropping one is refused
+  as too heavy, and they count under a handicap that lets a crow lift them.
 - A head start is only points. It takes no water from the pitchers.
 - "Gave away 2 sips" is counted in the final lead, so one sip that changes beaks counts as two.
 - `stop` is refused, in one line that repeats the prediction, while the computer's lead is less than

@@ -117,6 +117,8 @@ fn explain_move(start: Game, move: Move, mood: Mood, edit solver: Solver) -> Lis
   if phrases.objection(start, move) is some(reason) { return [reason] }
 
   (number, crow) = (start.turns.size + 1, start.position.turn)
+
+  // allow(slow-guard): it's one more check of a typed move.
   found = explain(start, move, edit solver) else return ["Move {number} is too large to judge."]
   told = tell_line(start, found.line)
   comparison =

@@ -15,7 +15,7 @@ pub fn letter(at: Size) -> Text { letters[at..at + 1] }
 pub fn sips(count: Int) -> Text { count.with_noun("sip", "sips") }
 
 pub fn draw(game: Game) -> List<Text> {
-  position = game.position
+  position = game.shown_position()
   [""] + picture(position) + facts(position) + ["", heap_line(position), score_line(game)]
 }
 

@@ -13,8 +13,8 @@ pub fn HeadStart.lead(self, crow: Crow) -> Int {
   if crow == @crow { @sips } else { -@sips }
 }
 
-// What a player asked for. It keeps the crow that it names first even if that crow has no move,
-// since a handicap may give it one.
+// What a player asked for. It keeps the crow that it names first even if that crow has no move, and
+// pebbles that are too heavy for both crows, since a handicap may change either.
 pub data Setup {
   rules: Rules,
   pitchers: Pitchers,
@@ -23,17 +23,19 @@ pub data Setup {
   head_start: HeadStart = HeadStart {},
 }
 
-// Returns the position that play begins from.
+// Returns the position that play begins from. Pebbles that nobody can lift are left out, so the
+// solver and the guesses never see them.
 pub fn Setup.start(self) -> Position {
   claim never panics
   claim terminates
   claim result.rules == @rules and result.pitchers == @pitchers
-  claim is_permutation(result.heap, @heap)
+  claim is_permutation(result.heap, @heap.filter(pebble => @rules.is_liftable(pebble)))
 
   // The crow that's named first begins, unless it has no move.
   claim (result.turn == @first) == result.can_move(@first)
 
-  var position = Position { rules: @rules, pitchers: @pitchers, heap: @heap, turn: @first }
+  heap = @heap.filter(pebble => @rules.is_liftable(pebble))
+  var position = Position { rules: @rules, pitchers: @pitchers, heap, turn: @first }
   position.tidy()
   position
 }
@@ -110,6 +112,12 @@ pub fn Game.new(take setup: Setup) -> Game {
   claim every crow: Crow { result.lead(crow) == result.setup.head_start.lead(crow) }
 
   Game { setup, position: setup.start(), turns: [], long_drunk: 0, strong_drunk: 0 }
+}
+
+// Returns the position as a player sees it, with the pebbles that nobody can lift in its heap.
+pub fn Game.shown_position(self) -> Position {
+  too_heavy = @setup.heap.filter(pebble => not @setup.rules.is_liftable(pebble))
+  Position { ..@position, heap: too_heavy + @position.heap }
 }
 
 pub fn Game.drunk(self, crow: Crow) -> Size {

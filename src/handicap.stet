@@ -74,6 +74,13 @@ pub spec fn is_tried(setup: Setup, handicap: Handicap) -> Bool {
   }
 }
 
+// Whether a handicap only adds or takes away a pebble that nobody can lift, which changes no
+// result.
+spec fn is_idle(setup: Setup, handicap: Handicap) -> Bool {
+  handicap is :without_pebble(pebble) | :extra_pebble(pebble)
+    and not setup.rules.is_liftable(pebble)
+}
+
 pub spec fn can_be_offered(setup: Setup) -> Bool {
   setups.is_playable(setup.start()) and is_within_effort(setup.start()) and long_lead(setup) == 0
 }
@@ -146,9 +153,12 @@ pub fn survey(setup: Setup, edit solver: Solver) -> Survey? {
   Survey { setup, long_lead: lead, offers }
 }
 
-// Lists the smallest changes of each kind, whether or not they help.
+// Lists the smallest changes of each kind, whether or not they help. Each costs a whole search,
+// so the idle ones are left out.
 fn candidates(setup: Setup) -> List<Handicap> {
-  claim every handicap: Handicap { result.has(handicap) == is_tried(setup, handicap) }
+  claim every handicap: Handicap {
+    result.has(handicap) == (is_tried(setup, handicap) and not is_idle(setup, handicap))
+  }
 
   var handicaps: List<Handicap> = [:first_move(setup.first.rival())]
   handicaps += body_changes(setup, :long) + body_changes(setup, :strong)
@@ -176,10 +186,12 @@ fn body_changes(setup: Setup, crow: Crow) -> List<Handicap> {
 fn heap_changes(setup: Setup) -> List<Handicap> {
   claim every handicap: Handicap {
     result.has(handicap)
-      == (handicap is :without_pebble(_) | :extra_pebble(_) and is_tried(setup, handicap))
+      == (handicap is :without_pebble(_) | :extra_pebble(_)
+        and is_tried(setup, handicap)
+        and not is_idle(setup, handicap))
   }
 
-  sizes = Set.of(setup.heap.sorted())
+  sizes = Set.of(setup.start().heap.sorted())
   var handicaps = List<Handicap>()
   for pebble in sizes {
     invariant every handicap: Handicap {

@@ -74,3 +74,16 @@ test "stones that nobody can lift change no answer, in a small game or a large o
     .contains(" and {shown.map(stone => "{stone}").join(" ")} (too heavy for both)\n")
   expect heavy.reply_to("{stones[0]}a").contains(" can't lift more than ")
 }
+
+test "stones count under a handicap that lets a crow lift them" {
+  words = "pitchers=2x5:1,1x4:1 beaks=4,2 lifts=2,4 heap=2,4"
+  offer = "Strong lifts pebbles up to size 5."
+  var one = after_typing("{words},5", :both, [])
+  var many = after_typing(words + ",5".repeat(99), :both, [])
+  expect one.reply_to("handicap").contains("  handicap 5: {offer}\n")
+  expect one.reply_to("handicap 5").contains("\nHeap: 2 and 4 5 (Strong only)\n")
+
+  // With this many, that handicap would make the setup too large to solve.
+  listing = many.reply_to("handicap")
+  expect listing.starts_with("As set up, Long wins by 2") and not listing.contains(offer)
+}

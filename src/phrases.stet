@@ -71,7 +71,7 @@ pub fn objection(game: Game, move: Move) -> Text? {
 
   if game.is_over() { return game_is_over }
 
-  position = game.position
+  position = game.shown_position()
   refusal(position, move, try position.refusal(position.turn, move))
 }
 

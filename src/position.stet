@@ -29,6 +29,12 @@ pub fn Rules.body(self, crow: Crow) -> Body {
   }
 }
 
+pub fn Rules.is_liftable(self, pebble: Measure) -> Bool {
+  claim result == any crow: Crow { pebble <= @body(crow).lift }
+
+  pebble <= @long.lift or pebble <= @strong.lift
+}
+
 // A pitcher is named by its place in the row.
 pub type Move = drop(pebble: Measure, at: Size) | drink(at: Size)
 

@@ -40,14 +40,14 @@ test "a position is large if it has many pebbles or many pitchers" {
   expect not is_small(Position { ..two_pitchers(), pitchers: row, heap: [] })
 }
 
-test "the sizes that README.md calls small are so, even if no two pebbles are alike" {
-  (count, pebbles) = each((3, 7), (2, 9))
+test "the sizes in README.md's table are the largest that are small, if no two pebbles are alike" {
+  count = each(1..=11)
+  most = [15, 9, 7, 5, 4, 3, 2, 1, 1, 0, 0][count - 1]
   pitchers = List.filled(count, Pitcher { width: 1, height: 1, water: 1 })
-  expect is_small(Position {
-    ..two_pitchers(),
-    pitchers,
-    heap: List.filled_by(pebbles, i => i + 1),
-  })
+  for pebbles in [most, most + 1] {
+    position = Position { ..two_pitchers(), pitchers, heap: List.filled_by(pebbles, i => i + 1) }
+    expect is_small(position) == (pebbles == most)
+  }
 }
 
 test "taking a pebble from a small position leaves a small one" (sizes: [u8; 14], count: u8) {

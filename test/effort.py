@@ -92,11 +92,11 @@ def test_a_long_run_of_splashes():
 
 def test_long_games_with_a_large_heap():
     """Whoever plays, and whatever's asked afterward, no move leaves a copy of the heap behind."""
-    heap = commas([1] * 1000 + [4] * 1000 + [9] * 20_000)
+    heaps = [[1] * 1000 + [4] * 1000 + [9] * 20_000, [1] * 21_000 + [4] * 1000]
     commands = ["review", "undo", "retry 900", "why\nwhy 900"]
-    for side, command in itertools.product(["long", "strong", "both"], commands):
+    for heap, side, command in itertools.product(heaps, ["long", "strong", "both"], commands):
         typed = "1a\n" * 1000 + command + "\n"
-        setup = f"pitchers=1000x1000:5 heap={heap} splash=no"
+        setup = f"pitchers=1000x1000:5 heap={commas(heap)} splash=no"
 
         # The output isn't kept, since a child's peak memory starts at that of this script.
         assert "\n1000. " in run("--play", side, setup, typed=typed, max_megabytes=100)
