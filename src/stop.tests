@@ -42,6 +42,7 @@ test "a stop changes neither the review nor why" {
     Stopped after move 3.
     {unstopped.board()}
     Game over: Strong wins by 4.
+    This review assumes best play to the end, as if nobody had stopped.
     Move 1 (Long, drop 3 b) gave away 2 sips, turning a win into a loss. Best was drop 2 b.
     Type why 1 to see the worst.
     """
@@ -142,4 +143,31 @@ test "a head start doesn't let a player stop and win a fair game" {
 test "help lists stop" {
   var session = after_typing("porch", :long, [])
   expect session.reply_to("help").contains("\nstop  ")
+}
+
+test "a stop says what its review assumes, if that blames a move" {
+  var session = after_typing("porch", :both, ["3a"])
+  review = """
+    Move 1 (Long, drop 3 a) gave away 2 sips, turning a win into a loss. Best was drop 2 b.
+    Type why 1 to see the worst.
+    """
+  expect session.reply_to("stop").ends_with("""
+    Game over: it's a draw.
+    This review assumes best play to the end, as if nobody had stopped.
+    {review}
+    """)
+  expect session.reply_to("review") == review
+  expect session.reply_to("board").ends_with("Game over: it's a draw.")
+
+  for line in ["retry 1", "2b"] { _ = session.reply_to(line) }
+  expect session.reply_to("stop").ends_with("Game over: it's a draw.\nNo move gave away a sip.")
+}
+
+test "the rules say that stop ends a game too" {
+  var session = after_typing("porch", :long, [])
+  expect session.reply_to("rules").contains("""
+    You have to move if you can. The game ends when neither crow can.
+    Typing stop ends it early, unless the computer is short of the score it predicted.
+    In the picture,
+    """)
 }
