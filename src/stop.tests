@@ -163,6 +163,17 @@ test "a stop says what its review assumes, if that blames a move" {
   expect session.reply_to("stop").ends_with("Game over: it's a draw.\nNo move gave away a sip.")
 }
 
+test "what a review assumes comes before the moves that it couldn't judge" {
+  shrinking = "pitchers=1x6:3,1x6:3,2x5:4,2x6:3,2x4:1,3x4:2 heap=1,2,3,4,5"
+  var session = after_typing(shrinking, :both, ["1a", "2b", "3d"])
+  expect session.reply_to("stop").contains("""
+    Game over: it's a draw.
+    This review assumes best play to the end, as if nobody had stopped.
+    Up to move 2, the game was too large to judge.
+    Move 3 (Long, drop 3 d) gave away 2 sips.
+    """)
+}
+
 test "the rules say that stop ends a game too" {
   var session = after_typing("porch", :long, [])
   expect session.reply_to("rules").contains("""

@@ -38,6 +38,14 @@ fn Story.loss(self, step: Step) -> Int {
   @final_lead(step.crow) - @with_steps([step]).final_lead(step.crow)
 }
 
+fn Story.has_mistake(self) -> Bool {
+  for index, step in @steps {
+    if Story { ..self, steps: @steps[..index] }.loss(step) > 0 { return true }
+  }
+
+  false
+}
+
 fn Story.best_step(self) -> Step {
   model.best_step(@position()) else panic("the game isn't over")
 }
@@ -156,6 +164,8 @@ test "every way of asking why gives the plain model's answer" (
   }
 }
 
+const assumption = "This review assumes best play to the end, as if nobody had stopped."
+
 // Tries a stop where the story stands, which is on a player's turn.
 fn expect_stop(story: Story, side: Side, take session: Conversation) {
   (board, review) = (session.reply_to("board"), session.reply_to("review"))
@@ -170,7 +180,8 @@ fn expect_stop(story: Story, side: Side, take session: Conversation) {
   when = if story.steps.is_empty() { "before any move" } else { "after move {story.steps.size}" }
   result =
     "{board.cut_text("Sips:").0}{story.sips_line()}\nGame over: {outcome(story.lead(:long))}."
-  expect reply == "Stopped {when}.\n{result}\n{review}"
+  caveat = if story.has_mistake() { "{assumption}\n" } else { "" }
+  expect reply == "Stopped {when}.\n{result}\n{caveat}{review}"
   for step in model.steps(story.position()) {
     expect session.reply_to(move_name(step.move)) == phrases.game_is_over
   }
@@ -226,5 +237,16 @@ test "a player who asks why gets the same game as one who doesn't" (
     _ = curious.reply_to(questions[Int(question) % questions.size])
     line = commands[Int(command) % commands.size]
     expect curious.reply_to(line) == quiet.reply_to(line)
+  }
+}
+
+test "no reply but that to a stop says what a review assumes" (side: Side, picks: [u8; 24]) {
+  var session = after_typing("porch heap=1,2,3", side, [])
+  lines = commands + ["review", "why", "board", "stop"]
+  for pick in picks {
+    line = lines[Int(pick) % lines.size]
+    reply = session.reply_to(line)
+    expect reply.count(assumption)
+      == if line == "stop" and reply.contains("Best was") { 1 } else { 0 }
   }
 }
