@@ -1,12 +1,7 @@
 # Notes
 
 ## Open questions
-1. Should a player be able to stop while the computer is short of its prediction? The ticket lets
-   `stop` end any game with the sips drunk so far, but SPEC.md says that the computer gets at least
-   the score it predicted. In `--play strong porch` it says "I'll win by at least 1", and a stop on
-   the player's first turn would make that a draw. The ticket doesn't name that rule, so it's kept,
-   and just those stops are refused. To allow them, rule 4 would have to cover only games that are
-   played to their end.
+None.
 
 ## Rules that always hold
 1. Water drunk plus water remaining always equals the starting amount.
@@ -43,6 +38,8 @@
 - A stopped game is over like any other, until `undo` or `retry` goes back to one of its moves or a
   new game starts. `review`, and `why` about an earlier move, print what they did before the stop,
   so the results that they name are still those of best play to the end.
+- When the review that `stop` prints blames any move, "This review assumes best play to the end, as
+  if nobody had stopped." comes straight after the `Game over:` line. It's printed nowhere else.
 - A review follows each game that's finished or stopped. It skips moves made while the game was too
   large to solve.
 - Where a mistake changes its own crow's result under best play, head start included, its line says

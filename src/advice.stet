@@ -20,6 +20,14 @@ pub fn review(game: Game, edit solver: Solver) -> List<Text> {
   tell_review(game, coach.review(game, edit solver))
 }
 
+// A stopped game's result needn't be the one that its mistakes led to, so this warns of that.
+pub fn review_at_stop(game: Game, edit solver: Solver) -> List<Text> {
+  found = coach.review(game, edit solver)
+  told = tell_review(game, found)
+  if found.mistakes.is_empty() { return told }
+  ["This review assumes best play to the end, as if nobody had stopped."] + told
+}
+
 fn tell_review(game: Game, found: Review) -> List<Text> {
   if game.turns.is_empty() { return ["There are no moves to review yet."] }
 

@@ -14,6 +14,7 @@ pub const rules = """
   Long's beak reaches deeper. Strong lifts larger stones, and one that Long couldn't
   lift lands with a splash, so Strong goes again (unless the setup has splash=no).
   You have to move if you can. The game ends when neither crow can.
+  Typing stop ends it early, unless the computer is short of the score it predicted.
   In the picture, ~~ is a sip and () is as much stone. In the table, "needs 2" means
   that two more units of stone would bring that crow its first sip.
   """

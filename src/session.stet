@@ -199,7 +199,9 @@ fn Session.stop(edit self) -> List<Text> {
   if @contest.game.is_over() { return [phrases.game_is_over] }
   if @contest.stop() is some(unmet) { return [phrases.cannot_stop(unmet)] }
 
-  [phrases.stopped(@contest.game.turns.size)] + @view() + advice.review(@contest.game, edit @solver)
+  [phrases.stopped(@contest.game.turns.size)]
+    + @view()
+    + advice.review_at_stop(@contest.game, edit @solver)
 }
 
 fn Session.undo(edit self) -> List<Text> {
