@@ -69,6 +69,14 @@ def test_stones_that_nobody_can_lift():
         assert "handicap 1: " in run(f"{setup},{stones}", typed="handicap\n")
 
 
+def test_replays_of_a_small_setup():
+    """Solving it again each time would take minutes."""
+    setup = "pitchers=2x200:324 beaks=61,26 lifts=12,30 heap=2,5,9,11,12,12,13,15,17,18,19,24"
+    restarts = ["undo", "retry 1", "new", "play long", "handicap 1", f"new {setup}"]
+    output = run(setup, typed="".join(f"12a\n{restart}\n" * 500 for restart in restarts))
+    assert output.count("\n1. Long drops 12 in a.") == 500 * len(restarts)
+
+
 def test_a_player_who_can_lift_nothing():
     pitchers = commas(["1000x1000:5"] * 26)
     output = run(f"pitchers={pitchers} heap={commas(range(4, 804))} lifts=3,1000 splash=no")
@@ -105,6 +113,7 @@ def test_long_games_with_a_large_heap():
 test_much_water()
 test_setups_that_are_only_just_small(random.Random(1))
 test_stones_that_nobody_can_lift()
+test_replays_of_a_small_setup()
 test_a_player_who_can_lift_nothing()
 test_guesses_whoever_is_stuck()
 test_a_long_run_of_splashes()

@@ -63,3 +63,9 @@ def check(side, restart, rng, count=25):
 
 rng = random.Random(1)
 check("long", lambda moves: ["new"], rng)
+check("strong", lambda moves: [rng.choice(["new market", "new market head-start=long:1"])], rng)
+check("strong", lambda moves: ["play strong"], rng)
+check("both", lambda moves: ["retry 1"], rng)
+check("long", lambda moves: [f"retry {rng.randint(1, 9)}"], rng)
+check("strong", lambda moves: ["undo"] * rng.randint(len(moves) // 2, len(moves)), rng)
+check("long", lambda moves: [f"retry {rng.choice(moves)[0]}"], rng)
