@@ -9,7 +9,7 @@ import ./handicap { Survey }
 import ./phrases
 import ./position { Crow, Move, Position }
 import ./setups
-import ./solver { Solver, is_within_effort }
+import ./solver { Solver, is_small, is_within_effort }
 
 pub type Session {
   contest: Contest,
@@ -100,11 +100,22 @@ fn Session.start(edit self, setup: Setup, computer: Crow?) -> List<Text> {
     final_lead(@contest.game, :long) == handicap.long_lead(setup)
   }
 
-  // What the solver knows about another setup would only take up memory.
-  if setup.start() != @contest.game.setup.start() { @solver = Solver.new() }
-
-  @contest = Contest.new(Game.new(setup), computer, edit @solver)
+  @switch_to(Game.new(setup), computer)
   @introduce()
+}
+
+// Puts a new game or a replay in the place of the one that's being played.
+fn Session.switch_to(edit self, take game: Game, computer: Crow?) {
+  proved require not game.is_stopped
+  proved require if @survey is some(listed) { listed.covers(game.setup) }
+  claim @contest.game == old game and @contest.computer == computer and @survey == old @survey
+
+  // From a small position of the same setup, a replay meets much of what the solver knows. From a
+  // large one, each game ends in other positions, so the table would only grow.
+  is_replay = game.setup.start() == @contest.game.setup.start()
+  if not (is_replay and is_small(game.position)) { @solver = Solver.new() }
+
+  @contest = Contest.new(game, computer, edit @solver)
 }
 
 fn Session.introduce(edit self) -> List<Text> {
@@ -229,7 +240,7 @@ fn Session.retry(edit self, number: Int) -> List<Text> {
 
   if not (1 <= number <= @contest.game.turns.size) { return ["There's no move {number} to retry."] }
 
-  @contest = Contest.new(@contest.game.replayed(number - 1), @contest.computer, edit @solver)
+  @switch_to(@contest.game.replayed(number - 1), @contest.computer)
   var lines: List<Text> = ["Back to move {number}."]
   if @contest.prediction is some(prediction) {
     lines.push("From here, {phrases.promise(prediction)}.")

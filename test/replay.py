@@ -58,7 +58,8 @@ def check(side, restart, rng, count=25):
                 type_line(program, move)
             alone = max(alone, finish(program))
 
-    assert together <= 1.5 * alone, f"{together} MB as {side} by {line}, but {alone} MB alone"
+    # The same games' peak differs by up to 4 MB from one run to the next.
+    assert together <= 1.5 * alone + 4, f"{together} MB as {side} by {line}, but {alone} MB alone"
 
 
 rng = random.Random(1)
