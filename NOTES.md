@@ -76,6 +76,8 @@ None.
 - There are at most 26 pitchers, one for each letter. A width, height, pebble, beak or lift is from
   1 to 1,000. The heap has no limit.
 - Pitchers that are over 20 rows deep or 72 columns wide in all are shown only in the table.
+- Even in a pipe, the greeting and the `New game:` line are shown before solving, each move as it's
+  made and before any new prediction, and the board and result before the review is worked out.
 - A line that's refused changes nothing. The program exits with 0 at `quit` or the end of its input,
   2 for a bad command line, 1 if it can't read its input, 101 if it can't write its output and 141
   if that's a closed pipe. It saves nothing.

@@ -79,16 +79,19 @@ pub fn Contest.is_computers_turn(self) -> Bool {
   @computer == @game.position.turn and not @game.is_over()
 }
 
-pub fn Contest.play_for_player(edit self, move: Move, edit solver: Solver) {
+// This and `play_for_computer` call `announce` as soon as the move is made, since the prediction
+// that follows may take long.
+pub fn Contest.play_for_player(edit self, move: Move, edit solver: Solver, announce: fn(Game)) {
   require @game.allows(move) and not @is_computers_turn()
   claim @game.turns == old @game.turns + [Turn { before: old @game.position, move }.played()]
 
   proof no_move_beats_worth(@game.position)
   @game.play(move)
+  announce(@game)
   @prediction = predict(@game, @computer, @prediction is not none, edit solver)
 }
 
-pub fn Contest.play_for_computer(edit self, edit solver: Solver) {
+pub fn Contest.play_for_computer(edit self, edit solver: Solver, announce: fn(Game)) {
   require @is_computers_turn()
   claim @game.turns.size == old @game.turns.size + 1 and (old @game.turns).is_prefix_of(@game.turns)
   claim not @game.is_stopped
@@ -104,6 +107,7 @@ pub fn Contest.play_for_computer(edit self, edit solver: Solver) {
 
   // allow(slow-guard): it's one check of a move, after a whole search.
   @game.play(move)
+  announce(@game)
   @prediction = predict(@game, @computer, @prediction is not none, edit solver)
 }
 

@@ -4,14 +4,16 @@ import ./samples { Sample, setup_from, setup_of }
 // Returns the worst lead that the computer ends with, over every way that the player could go on
 // or stop.
 fn worst_lead(take contest: Contest, crow: Crow, edit solver: Solver) -> Int {
-  while contest.is_computers_turn() { contest.play_for_computer(edit solver) }
+  while contest.is_computers_turn() {
+    contest.play_for_computer(edit solver, _ => {})
+  }
 
   var worst: Int? = none, stopped = copy contest
   if not stopped.game.is_over() and stopped.stop() is none { worst = stopped.game.lead(crow) }
 
   for move in contest.game.position.moves() {
     var next = copy contest
-    next.play_for_player(move, edit solver)
+    next.play_for_player(move, edit solver, _ => {})
     lead = worst_lead(next, crow, edit solver)
     worst = min(lead, worst else lead)
   }
@@ -34,7 +36,7 @@ test "a player's mistake raises the prediction" {
   var contest = Contest.new(game, :strong, edit solver)
   expect contest.prediction?.lead == 3
 
-  contest.play_for_player(:drop(2, 0), edit solver)
+  contest.play_for_player(:drop(2, 0), edit solver, _ => {})
   expect contest.prediction?.lead == 5
 }
 
@@ -58,9 +60,9 @@ test "in a large game it guesses until it can predict" {
 
   while not contest.game.position.is_over() {
     if contest.is_computers_turn() {
-      contest.play_for_computer(edit solver)
+      contest.play_for_computer(edit solver, _ => {})
     } else {
-      contest.play_for_player(contest.game.position.moves()[0], edit solver)
+      contest.play_for_player(contest.game.position.moves()[0], edit solver, _ => {})
     }
 
     first = first else contest.prediction

@@ -8,12 +8,14 @@ pub type Conversation { session: Session }
 
 // Returns a conversation in which these lines have been typed.
 pub fn after_typing(words: Str, side: Side, lines: [Str]) -> Conversation {
-  var conversation = Conversation { session: Session.new(setup_of(words), side, random.new(1)) }
-  _ = conversation.session.open()
+  session = Session.open(setup_of(words), side, random.new(1), _ => {})
+  var conversation = Conversation { session }
   for line in lines { _ = conversation.reply_to(line) }
   conversation
 }
 
 pub fn Conversation.reply_to(edit self, line: Str) -> Text {
-  (@session.respond(line) else panic("it quit")).join("\n")
+  var reply = List<Text>()
+  if @session.respond(line, lines => reply.extend(lines)) == :leave { panic("it quit") }
+  reply.join("\n")
 }

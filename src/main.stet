@@ -17,13 +17,17 @@ data Options {
 
 Options is cli.Cli { play as "--play", setup as "SETUP" }
 
-fn converse(take session: Session) {
-  for line in session.open() { Console.print(line) }
+// Long work may follow, so the lines can't be left in a buffer. If they're lost, the runtime sets
+// the exit code.
+fn show(lines: [Text]) {
+  for line in lines { Console.print(line) }
+  _ = Stdout.flush()
+}
 
+fn converse(take session: Session) {
   var input = io.stdin()
   while input.read_line() is some(typed) {
-    reply = session.respond(typed.utf8_lossy()) else return
-    for line in reply { Console.print(line) }
+    if session.respond(typed.utf8_lossy(), show) == :leave { return }
   }
 }
 
@@ -34,6 +38,7 @@ fn main() -> u8 {
     return io.report(2, "crows: {system.unquoted_line(problem.message())}")
   }
 
-  converse(Session.new(setup, options.play, rng)) catch e { return io.report(1, "crows: {e}") }
+  session = Session.open(setup, options.play, rng, show)
+  converse(session) catch e { return io.report(1, "crows: {e}") }
   0
 }

@@ -1,4 +1,5 @@
-// The conversation with the player. It takes a line and returns lines, and uses no ports.
+// The conversation with the player, which uses no ports. It passes its lines to `show` as soon as
+// it has them, since the work that follows may take long.
 import random
 import ./advice
 import ./board
@@ -21,24 +22,24 @@ pub type Session {
   // The list of handicaps is never one that's left over from another setup.
   claim if @survey is some(listed) { listed.covers(@contest.game.setup) }
 
-pub fn Session.new(setup: Setup, side: Side, rng: random.Rng) -> Session {
-  var solver = Solver.new()
-  contest = Contest.new(Game.new(setup), side.computer, edit solver)
-  Session { contest, solver, rng }
-}
-
-pub fn Session.open(edit self) -> List<Text> {
-  greeting: List<Text> = [
+pub fn Session.open(setup: Setup, side: Side, rng: random.Rng, show: fn([Text])) -> Session {
+  show([
     "Crows at the Pitchers",
     "Type 2b to drop a pebble of size 2 in pitcher b, and b to drink from it.",
     "Type rules to learn the game, handicap to make it fair, or help for all the commands.",
-  ]
+  ])
 
-  greeting + @introduce()
+  // Nothing is solved until `start` gives the computer its crow.
+  var solver = Solver.new()
+  contest = Contest.new(Game.new(setup), none, edit solver)
+  var session = Session { contest, solver, rng }
+  session.start(setup, side.computer, show)
+  session
 }
 
-// Returns none if the player is leaving.
-pub fn Session.respond(edit self, line: Str) -> List<Text>? {
+pub type Next = stay | leave
+
+pub fn Session.respond(edit self, line: Str, show: fn([Text])) -> Next {
   // Only a new setup or a handicap changes the setup, so a fair game stays fair.
   claim if command.parse(line) returns typed {
     if typed is not some(:new_game(_) | :take_handicap(_)) {
@@ -66,31 +67,37 @@ pub fn Session.respond(edit self, line: Str) -> List<Text>? {
     }
   }
 
-  parsed = command.parse(line) else return ["I don't understand that. Type help for the commands."]
-  match parsed {
-    :move(move) => @play(move)
-    :new_game(words) => @new_game(words)
-    :play(side) => @start(@contest.game.setup, side.computer)
-    :hint => [advice.hint(@contest.game, edit @solver)]
-    :choices => advice.choices(@contest.game, edit @solver)
-    :review => advice.review(@contest.game, edit @solver)
-    :why(question) => advice.why(@contest.game, question, edit @solver)
-    :stop => @stop()
-    :undo => @undo()
-    :retry(number) => @retry(number)
-    :list_handicaps => @list_handicaps()
-    :take_handicap(number) => @take_handicap(number)
-    :board => @view()
-    :setups => setup_list()
-    :rules => [phrases.rules]
-    :help => [phrases.help]
-    :quit => none
+  parsed = command.parse(line) else {
+    show(["I don't understand that. Type help for the commands."])
+    return :stay
   }
+
+  match parsed {
+    :move(move) => @play(move, show)
+    :new_game(words) => @new_game(words, show)
+    :play(side) => @start(@contest.game.setup, side.computer, show)
+    :hint => show([advice.hint(@contest.game, edit @solver)])
+    :choices => show(advice.choices(@contest.game, edit @solver))
+    :review => show(advice.review(@contest.game, edit @solver))
+    :why(question) => show(advice.why(@contest.game, question, edit @solver))
+    :stop => @stop(show)
+    :undo => @undo(show)
+    :retry(number) => @retry(number, show)
+    :list_handicaps => show(@list_handicaps())
+    :take_handicap(number) => @take_handicap(number, show)
+    :board => show(@view())
+    :setups => show(setup_list())
+    :rules => show([phrases.rules])
+    :help => show([phrases.help])
+    :quit => return :leave
+  }
+
+  :stay
 }
 
 fn Session.view(self) -> List<Text> { board.draw(@contest.game) + [phrases.status(@contest)] }
 
-fn Session.start(edit self, setup: Setup, computer: Crow?) -> List<Text> {
+fn Session.start(edit self, setup: Setup, computer: Crow?, show: fn([Text])) {
   proved require if @survey is some(listed) { listed.covers(setup) }
   claim @contest.game.setup == setup and @contest.computer == computer and @survey == old @survey
   claim not @contest.game.is_stopped
@@ -100,8 +107,9 @@ fn Session.start(edit self, setup: Setup, computer: Crow?) -> List<Text> {
     final_lead(@contest.game, :long) == handicap.long_lead(setup)
   }
 
+  show(["", "New game: {setups.describe(setup)}"])
   @switch_to(Game.new(setup), computer)
-  @introduce()
+  @introduce(show)
 }
 
 // Puts a new game or a replay in the place of the one that's being played.
@@ -118,11 +126,10 @@ fn Session.switch_to(edit self, take game: Game, computer: Crow?) {
   @contest = Contest.new(game, computer, edit @solver)
 }
 
-fn Session.introduce(edit self) -> List<Text> {
+fn Session.introduce(edit self, show: fn([Text])) {
   claim goes_on_from(old @contest, @contest) and @survey == old @survey
   claim keeps_result(old @contest, @contest)
 
-  var lines: List<Text> = ["", "New game: {setups.describe(@contest.game.setup)}"]
   if @contest.computer is some(crow) {
     outlook = if @contest.prediction is some(prediction) {
       "I've solved this setup, and {phrases.promise(prediction)}."
@@ -130,17 +137,17 @@ fn Session.introduce(edit self) -> List<Text> {
       "This setup is too large to solve, so I'll be guessing for a while."
     }
 
-    lines.push("You're {crow.rival().title} and I'm {crow.title}. {outlook}")
+    show(["You're {crow.rival().title} and I'm {crow.title}. {outlook}"])
   }
 
-  lines + @let_computer_play()
+  @let_computer_play(show)
 }
 
-fn Session.new_game(edit self, words: Str) -> List<Text> {
-  if words.is_empty() { return @start(@contest.game.setup, @contest.computer) }
-  setup = setups.parse(words, edit @rng) catch problem { return [problem.message()] }
+fn Session.new_game(edit self, words: Str, show: fn([Text])) {
+  if words.is_empty() { return @start(@contest.game.setup, @contest.computer, show) }
+  setup = setups.parse(words, edit @rng) catch problem { return show([problem.message()]) }
   @survey = none
-  @start(setup, @contest.computer)
+  @start(setup, @contest.computer, show)
 }
 
 fn Session.find_handicaps(edit self) -> Survey? {
@@ -153,7 +160,7 @@ fn Session.list_handicaps(edit self) -> List<Text> {
   phrases.handicap_list(survey, @contest.game.setup)
 }
 
-fn Session.take_handicap(edit self, number: Int) -> List<Text> {
+fn Session.take_handicap(edit self, number: Int, show: fn([Text])) {
   // The game that starts is the one with that number in the list, and so it's a draw.
   claim if old @survey is not none { @survey == old @survey }
   claim if @survey is some(listed) and listed.offers.get(number - 1) is some(chosen) {
@@ -164,22 +171,21 @@ fn Session.take_handicap(edit self, number: Int) -> List<Text> {
     @contest == old @contest
   }
 
-  survey = @find_handicaps() else return [phrases.no_fair_handicap]
+  survey = @find_handicaps() else return show([phrases.no_fair_handicap])
   if not (1 <= number <= survey.offers.size) {
-    return ["There's no handicap {number}. Type handicap for the list."]
+    return show(["There's no handicap {number}. Type handicap for the list."])
   }
 
-  var lines = List<Text>()
   if survey.number_of(@contest.game.setup) is not none {
-    lines.push("The last handicap is taken back.")
+    show(["The last handicap is taken back."])
   }
 
   offer = survey.offers[number - 1]
-  lines.push("{phrases.handicap_changes(offer.handicap, survey.setup)} Best play is now a draw.")
-  lines + @start(offer.setup, @contest.computer)
+  show(["{phrases.handicap_changes(offer.handicap, survey.setup)} Best play is now a draw."])
+  @start(offer.setup, @contest.computer, show)
 }
 
-fn Session.play(edit self, move: Move) -> List<Text> {
+fn Session.play(edit self, move: Move, show: fn([Text])) {
   spec before = old @contest.game
   claim goes_on_from(old @contest, @contest)
   claim if before.allows(move) {
@@ -189,17 +195,17 @@ fn Session.play(edit self, move: Move) -> List<Text> {
   }
 
   position = @contest.game.position
-  if phrases.objection(@contest.game, move) is some(reason) { return [reason] }
+  if phrases.objection(@contest.game, move) is some(reason) { return show([reason]) }
 
   earlier = @contest.prediction
 
   // allow(slow-guard): it is one more check of a typed move.
-  @contest.play_for_player(move, edit @solver)
-  lines = @last_move_news(position, earlier)
-  lines + @let_computer_play()
+  @contest.play_for_player(move, edit @solver, game => show([last_move_news(position, game)]))
+  show(@prediction_news(earlier))
+  @let_computer_play(show)
 }
 
-fn Session.stop(edit self) -> List<Text> {
+fn Session.stop(edit self, show: fn([Text])) {
   claim stands_as(old @contest, @contest)
   claim if (old @contest).game.is_over() or is_short_of_prediction(old @contest) {
     @contest == old @contest
@@ -207,23 +213,22 @@ fn Session.stop(edit self) -> List<Text> {
     @contest.game.is_stopped
   }
 
-  if @contest.game.is_over() { return [phrases.game_is_over] }
-  if @contest.stop() is some(unmet) { return [phrases.cannot_stop(unmet)] }
+  if @contest.game.is_over() { return show([phrases.game_is_over]) }
+  if @contest.stop() is some(unmet) { return show([phrases.cannot_stop(unmet)]) }
 
-  [phrases.stopped(@contest.game.turns.size)]
-    + @view()
-    + advice.review_at_stop(@contest.game, edit @solver)
+  show([phrases.stopped(@contest.game.turns.size)] + @view())
+  show(advice.review_at_stop(@contest.game, edit @solver))
 }
 
-fn Session.undo(edit self) -> List<Text> {
+fn Session.undo(edit self, show: fn([Text])) {
   computer = @contest.computer
   index = @contest.game.turns.find_last_where(turn => computer != turn.crow)
-    else return ["You have no move to take back."]
-  @retry(index + 1)
+    else return show(["You have no move to take back."])
+  @retry(index + 1, show)
 }
 
 // The replay is a game of its own, so the computer predicts afresh.
-fn Session.retry(edit self, number: Int) -> List<Text> {
+fn Session.retry(edit self, number: Int, show: fn([Text])) {
   spec before = old @contest.game
   claim @contest.game.setup == before.setup and @contest.computer == old @contest.computer
   claim if 1 <= number <= before.turns.size {
@@ -238,36 +243,34 @@ fn Session.retry(edit self, number: Int) -> List<Text> {
     @contest == old @contest
   }
 
-  if not (1 <= number <= @contest.game.turns.size) { return ["There's no move {number} to retry."] }
-
-  @switch_to(@contest.game.replayed(number - 1), @contest.computer)
-  var lines: List<Text> = ["Back to move {number}."]
-  if @contest.prediction is some(prediction) {
-    lines.push("From here, {phrases.promise(prediction)}.")
+  if not (1 <= number <= @contest.game.turns.size) {
+    return show(["There's no move {number} to retry."])
   }
 
-  lines + @let_computer_play()
+  show(["Back to move {number}."])
+  @switch_to(@contest.game.replayed(number - 1), @contest.computer)
+  if @contest.prediction is some(prediction) { show(["From here, {phrases.promise(prediction)}."]) }
+
+  @let_computer_play(show)
 }
 
 // Plays until it's a person's turn or the game is over, and then shows the board. A game that's
 // over gets its review.
-fn Session.let_computer_play(edit self) -> List<Text> {
+fn Session.let_computer_play(edit self, show: fn([Text])) {
   claim goes_on_from(old @contest, @contest) and @survey == old @survey
   claim keeps_result(old @contest, @contest) and not @contest.is_computers_turn()
   claim (old @contest).is_computers_turn() or @contest == old @contest
 
-  var lines = List<Text>()
   while @contest.is_computers_turn() {
     invariant (old @contest).prediction is none or @contest.prediction == (old @contest).prediction
 
     (before, earlier) = (@contest.game.position, @contest.prediction)
-    @contest.play_for_computer(edit @solver)
-    lines += @last_move_news(before, earlier)
+    @contest.play_for_computer(edit @solver, game => show([last_move_news(before, game)]))
+    show(@prediction_news(earlier))
   }
 
-  lines += @view()
-  if @contest.game.is_over() { lines += advice.review(@contest.game, edit @solver) }
-  lines
+  show(@view())
+  if @contest.game.is_over() { show(advice.review(@contest.game, edit @solver)) }
 }
 
 // Whether it's the same game with the same sides, and perhaps more moves but no new stop.
@@ -284,20 +287,18 @@ spec fn keeps_result(earlier: Contest, later: Contest) -> Bool {
     or final_lead(later.game, :long) == final_lead(earlier.game, :long)
 }
 
-// Tells of the last move, and of any change that it made to the prediction.
-fn Session.last_move_news(self, before: Position, earlier: Prediction?) -> List<Text> {
-  game = @contest.game
+fn last_move_news(before: Position, game: Game) -> Text {
   played = game.turns.last() else panic("a move has just been played")
-  turn = Turn { before, move: played.move }
-  var lines: List<Text> = ["{game.turns.size}. {phrases.narration(turn, game.position)}"]
-  if @contest.prediction is some(prediction)
-      and earlier != prediction
-      and not game.position.is_over() {
-    cause = if earlier is none { "I've solved it from here" } else { "That helps me" }
-    lines.push("{cause}: {phrases.promise(prediction)}.")
-  }
+  "{game.turns.size}. {phrases.narration(Turn { before, move: played.move }, game.position)}"
+}
 
-  lines
+// Tells of any change that the last move made to the prediction.
+fn Session.prediction_news(self, earlier: Prediction?) -> List<Text> {
+  prediction = @contest.prediction else return []
+  if earlier == prediction or @contest.game.position.is_over() { return [] }
+
+  cause = if earlier is none { "I've solved it from here" } else { "That helps me" }
+  ["{cause}: {phrases.promise(prediction)}."]
 }
 
 fn setup_list() -> List<Text> {

@@ -3,12 +3,18 @@ import ./model
 import ./samples { Sample, setup_from, setup_of }
 
 fn opened(words: Str, side: Side = :both) -> Session {
-  var session = Session.new(setup_of(words), side, random.new(1))
-  _ = session.open()
-  session
+  Session.open(setup_of(words), side, random.new(1), _ => {})
 }
 
-fn Session.say(edit self, line: Str) -> Text { (@respond(line) else panic("it quit")).join("\n") }
+// Returns the reply in the pieces that are shown.
+fn Session.pieces(edit self, line: Str) -> List<Text> {
+  var pieces = List<Text>()
+  next = @respond(line, lines => if not lines.is_empty() { pieces.push(lines.join("\n")) })
+  if next == :leave { panic("it quit") }
+  pieces
+}
+
+fn Session.say(edit self, line: Str) -> Text { @pieces(line).join("\n") }
 
 test "two players play a game to its end" {
   var session = opened("pitchers=2x5:4 heap=1,4")
@@ -78,7 +84,7 @@ test "a command that only shows something leaves the game alone" {
 
 test "no line crashes it" (line: Text) {
   var session = opened("porch")
-  _ = session.respond(line)
+  _ = session.respond(line, _ => {})
 }
 
 test "the computer answers a move, and says when a mistake helps it" {
@@ -398,4 +404,16 @@ test "no handicap is offered where none can be" {
   _ = session.say("new market")
   expect session.say("handicap") == phrases.no_fair_handicap
   expect session.say("handicap 1") == phrases.no_fair_handicap
+}
+
+test "a handicap and a retry are announced by themselves, and so is each move" {
+  var session = opened("garden", :long)
+  expect session.pieces("handicap 2")[..4] == [
+    "Strong moves first. Best play is now a draw.",
+    "\nNew game: pitchers=1x6:3,2x5:4,3x7:10 heap=1,2,2,2,3,4,5 first=strong",
+    "You're Long and I'm Strong. I've solved this setup, and I'll get at least a draw.",
+    "1. Strong drops 1 in c.",
+  ]
+  expect session.pieces("retry 1")[..3]
+    == ["Back to move 1.", "From here, I'll get at least a draw.", "1. Strong drops 1 in c."]
 }
