@@ -30,6 +30,7 @@ pub fn Setup.start(self) -> Position {
   claim terminates
   claim result.rules == @rules and result.pitchers == @pitchers
   claim is_permutation(result.heap, @heap.filter(pebble => @rules.is_liftable(pebble)))
+  claim every at in 1..result.heap.size { result.heap[at - 1] >= result.heap[at] }
 
   // The crow that's named first begins, unless it has no move.
   claim (result.turn == @first) == result.can_move(@first)
@@ -38,6 +39,25 @@ pub fn Setup.start(self) -> Position {
   var position = Position { rules: @rules, pitchers: @pitchers, heap, turn: @first }
   position.tidy()
   position
+}
+
+// Pebbles that nobody can lift don't change the position that's solved, played and judged.
+pub proof fn heavy_pebbles_change_nothing(plain: Setup, heavy: Setup, extra: [Measure]) {
+  require heavy.rules == plain.rules
+    and heavy.pitchers == plain.pitchers
+    and heavy.first == plain.first
+  require is_permutation(heavy.heap, plain.heap + extra)
+  require every pebble in extra {
+    pebble > plain.rules.long.lift and pebble > plain.rules.strong.lift
+  }
+
+  claim heavy.start() == plain.start()
+
+  permutation_filter(heavy.heap, plain.heap + extra, pebble => plain.rules.is_liftable(pebble))
+  filter_join(plain.heap, extra, pebble => plain.rules.is_liftable(pebble))
+  filter_none(extra, pebble => plain.rules.is_liftable(pebble))
+  prove is_permutation(heavy.start().heap, plain.start().heap)
+  permutation_sorted(heavy.start().heap, plain.start().heap, (a, b) => a > b)
 }
 
 pub data Turn { before: Position, move: Move } where before.allows(move)
@@ -59,6 +79,8 @@ pub type Game {
 }
   // Water drunk plus water remaining always equals the starting amount.
   claim @long_drunk + @strong_drunk + @position.water() == @setup.start().water()
+
+  claim @position.rules == @setup.rules
 
   // No pebble appears or goes missing.
   claim all_stone(@position) == all_stone(@setup.start())
@@ -116,6 +138,11 @@ pub fn Game.new(take setup: Setup) -> Game {
 
 // Returns the position as a player sees it, with the pebbles that nobody can lift in its heap.
 pub fn Game.shown_position(self) -> Position {
+  claim result == Position { ..@position, heap: result.heap }
+
+  // Those pebbles give nobody a move.
+  claim every move: Move { result.allows(move) == @position.allows(move) }
+
   too_heavy = @setup.heap.filter(pebble => not @setup.rules.is_liftable(pebble))
   Position { ..@position, heap: too_heavy + @position.heap }
 }

@@ -1,6 +1,6 @@
 // Finds changes to a setup that make it a draw.
 import ./contest { final_lead }
-import ./game { Game, HeadStart, Setup }
+import ./game { Game, HeadStart, Setup, heavy_pebbles_change_nothing }
 import ./pitcher { Measure }
 import ./position { Body, Crow }
 import ./setups
@@ -81,6 +81,14 @@ spec fn is_idle(setup: Setup, handicap: Handicap) -> Bool {
     and not setup.rules.is_liftable(pebble)
 }
 
+proof fn idle_handicap_changes_nothing(setup: Setup, handicap: Handicap, changed: Setup) {
+  require is_idle(setup, handicap) and is_applied(setup, handicap, changed)
+  claim long_lead(changed) == worth_to(:long, setup.start())
+
+  if handicap is :without_pebble(pebble) { heavy_pebbles_change_nothing(changed, setup, [pebble]) }
+  if handicap is :extra_pebble(pebble) { heavy_pebbles_change_nothing(setup, changed, [pebble]) }
+}
+
 pub spec fn can_be_offered(setup: Setup) -> Bool {
   setups.is_playable(setup.start()) and is_within_effort(setup.start()) and long_lead(setup) == 0
 }
@@ -129,8 +137,12 @@ pub fn survey(setup: Setup, edit solver: Solver) -> Survey? {
   // No other fair handicap is left out, unless only its head start makes the setup unfair.
   claim if result is some(found) and found.long_lead != 0 and worth_to(:long, setup.start()) != 0 {
     every handicap: Handicap {
-      if is_tried(setup, handicap) and can_be_offered(apply(setup, handicap)) {
-        any offer in found.offers { offer.handicap == handicap }
+      if is_tried(setup, handicap) {
+        if apply(setup, handicap) returns changed {
+          if can_be_offered(changed) {
+            any offer in found.offers { offer.handicap == handicap }
+          }
+        }
       }
     }
   }
@@ -147,6 +159,15 @@ pub fn survey(setup: Setup, edit solver: Solver) -> Survey? {
     Offer { handicap: :head_start(head_start), setup: Setup { ..setup, head_start } },
   ]
   if gain != 0 {
+    // So leaving out the idle handicaps loses none that's fair.
+    prove every handicap: Handicap, changed: Setup {
+      if is_idle(setup, handicap) and is_applied(setup, handicap, changed) {
+        long_lead(changed) == gain
+      }
+    } by {
+      idle_handicap_changes_nothing(setup, handicap, changed)
+    }
+
     offers += candidates(setup).filter_map(handicap => offer_if_fair(setup, handicap))
   }
 
@@ -213,6 +234,12 @@ fn offer_if_fair(setup: Setup, handicap: Handicap) -> Offer? {
   claim (result is not none) == can_be_offered(apply(setup, handicap))
   claim if result is some(offer) {
     offer.handicap == handicap and offer.setup == apply(setup, handicap)
+  }
+
+  claim if result is some(offer) {
+    is_applied(setup, handicap, offer.setup)
+      and setups.is_playable(offer.setup.start())
+      and not offer.setup.start().is_over()
   }
 
   changed = apply(setup, handicap)
