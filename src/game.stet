@@ -54,9 +54,7 @@ pub proof fn heavy_pebbles_change_nothing(plain: Setup, heavy: Setup, extra: [Me
   claim heavy.start() == plain.start()
 
   permutation_filter(heavy.heap, plain.heap + extra, pebble => plain.rules.is_liftable(pebble))
-  filter_join(plain.heap, extra, pebble => plain.rules.is_liftable(pebble))
   filter_none(extra, pebble => plain.rules.is_liftable(pebble))
-  prove is_permutation(heavy.start().heap, plain.start().heap)
   permutation_sorted(heavy.start().heap, plain.start().heap, (a, b) => a > b)
 }
 

@@ -85,8 +85,9 @@ proof fn idle_handicap_changes_nothing(setup: Setup, handicap: Handicap, changed
   require is_idle(setup, handicap) and is_applied(setup, handicap, changed)
   claim long_lead(changed) == worth_to(:long, setup.start())
 
-  if handicap is :without_pebble(pebble) { heavy_pebbles_change_nothing(changed, setup, [pebble]) }
+  // Either way, one of the two setups is the other with one more heavy pebble.
   if handicap is :extra_pebble(pebble) { heavy_pebbles_change_nothing(setup, changed, [pebble]) }
+  if handicap is :without_pebble(pebble) { heavy_pebbles_change_nothing(changed, setup, [pebble]) }
 }
 
 pub spec fn can_be_offered(setup: Setup) -> Bool {
@@ -212,7 +213,11 @@ fn heap_changes(setup: Setup) -> List<Handicap> {
         and not is_idle(setup, handicap))
   }
 
-  sizes = Set.of(setup.start().heap.sorted())
+  sizes = Set.of(setup.heap.sorted().filter(pebble => setup.rules.is_liftable(pebble)))
+  prove every size: Measure {
+    sizes.has(size) == (setup.heap.has(size) and setup.rules.is_liftable(size))
+  }
+
   var handicaps = List<Handicap>()
   for pebble in sizes {
     invariant every handicap: Handicap {
