@@ -58,9 +58,9 @@ None.
 - When a player's mistake raises the computer's prediction, the computer says so at once.
 - `undo` and `retry` replay the game from its start, so they aren't moves and take no pebble out of
   a pitcher. The computer predicts afresh for the replay.
-- Many games take about the memory that the largest takes alone, however they're restarted. A small
-  setup, or a small position that `undo` or `retry` goes back to, isn't solved again. Going back to
-  a large one forgets all that was solved.
+- Many games take about the memory that the largest takes alone, however they're restarted. Going
+  back to a large position forgets all that was solved. Replaying a small setup, or going back to a
+  small position, keeps it, so that's quick but may reach about twice the memory of one game.
 - A handicap is for the setup's start, and not for the position in play. It replaces any head start
   and any earlier handicap, says so, and lasts until another setup is named. While one is in play,
   the list names it, and keeps the numbers that it had.
