@@ -13,7 +13,7 @@ import ./setups
 import ./solver { Solver, is_small, is_within_effort }
 
 pub type Session {
-  contest: Contest,
+  pub readonly contest: Contest,
   solver: Solver,
   rng: random.Rng,
   // This is kept until another setup is named, so that a player can try one handicap after another.
