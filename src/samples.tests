@@ -60,3 +60,9 @@ pub fn setup_from(position: Position, head_start: HeadStart = HeadStart {}) -> S
   Position { rules, pitchers, heap, turn } = position
   Setup { rules, pitchers, heap: heap.sorted(), first: turn, head_start }
 }
+
+// Lines that a player might type in the porch, for the tests that draw a session from them.
+pub const porch_commands: List<Text> = [
+  "1a", "1b", "2a", "2b", "3b", "5b", "a", "b", "hint", "undo", "retry 2", "handicap", "handicap 2",
+  "play strong", "new", "stop",
+]

@@ -1,54 +1,13 @@
-// Compares what `why`, `review` and `stop` print with text that's made from the plain model.
+// Compares what `why` and `review` print with text that's made from the plain model.
 import ./command { Side }
-import ./contest { Prediction }
-import ./conversation { Conversation, after_typing }
-import ./game { HeadStart, Setup }
+import ./conversation { after_typing }
+import ./game { HeadStart }
 import ./model { Step }
 import ./phrases { move_name, outcome }
-import ./position { Crow, Position }
-import ./samples { Sample, setup_from, setup_of }
+import ./position { Crow }
+import ./samples { Sample, porch_commands, setup_from, setup_of }
 import ./setups
-
-// A game as the model sees it.
-data Story { setup: Setup, steps: List<Step> }
-
-fn Story.position(self) -> Position { @steps.last()?.next else model.laid_out(@setup) }
-
-fn Story.with_steps(self, more: [Step]) -> Story { Story { ..self, steps: @steps + more } }
-
-fn Story.drunk(self, crow: Crow) -> Int {
-  @steps.filter(step => step.crow == crow).sum(step => step.sips)
-}
-
-// The lead that a crow has now.
-fn Story.lead(self, crow: Crow) -> Int {
-  head_start = @setup.head_start
-  extra = if head_start.crow == :long { head_start.sips } else { -head_start.sips }
-  lead = @drunk(:long) - @drunk(:strong) + extra
-  if crow == :long { lead } else { -lead }
-}
-
-// The lead that a crow ends with, under best play from here.
-fn Story.final_lead(self, crow: Crow) -> Int {
-  gain = model.long_gain(@position())
-  @lead(crow) + if crow == :long { gain } else { -gain }
-}
-
-fn Story.loss(self, step: Step) -> Int {
-  @final_lead(step.crow) - @with_steps([step]).final_lead(step.crow)
-}
-
-fn Story.has_mistake(self) -> Bool {
-  for index, step in @steps {
-    if Story { ..self, steps: @steps[..index] }.loss(step) > 0 { return true }
-  }
-
-  false
-}
-
-fn Story.best_step(self) -> Step {
-  model.best_step(@position()) else panic("the game isn't over")
-}
+import ./story { Story }
 
 fn Story.verdict(self, step: Step) -> Text {
   label = "Move {@steps.size + 1} ({step.crow.title}, {move_name(step.move)})"
@@ -79,16 +38,6 @@ fn narration(step: Step) -> Text {
   if model.steps(step.next).first()?.crow != step.crow { return action }
   if step.next.turn == step.crow { return "{action} Splash! {name} goes again." }
   "{action} {step.next.turn.title} has no move, so {name} goes again."
-}
-
-fn Story.sips_line(self) -> Text {
-  HeadStart { crow: favored, sips } = @setup.head_start
-  scores = Crow.all.map(crow => {
-    extra = if crow == favored and sips > 0 { " plus a head start of {sips}" } else { "" }
-    "{crow.title} {@drunk(crow)}{extra}"
-  })
-
-  "Sips: {scores.join(", ")}"
 }
 
 fn Story.line_text(self, line: [Step]) -> Text {
@@ -164,66 +113,6 @@ test "every way of asking why gives the plain model's answer" (
   }
 }
 
-const assumption = "This review assumes best play to the end, as if nobody had stopped."
-
-// Tries a stop where the story stands, which is on a player's turn.
-fn expect_stop(story: Story, side: Side, take session: Conversation) {
-  (board, review) = (session.reply_to("board"), session.reply_to("review"))
-  reply = session.reply_to("stop")
-  if side.computer is some(crow) and story.lead(crow) < story.final_lead(crow) {
-    promise = phrases.promise(Prediction { crow, lead: story.final_lead(crow) })
-    expect reply == "We can't stop yet: I said {promise}. Play on, or type new or quit."
-    expect session.reply_to("board") == board
-    return
-  }
-
-  when = if story.steps.is_empty() { "before any move" } else { "after move {story.steps.size}" }
-  result =
-    "{board.cut_text("Sips:").0}{story.sips_line()}\nGame over: {outcome(story.lead(:long))}."
-  caveat = if story.has_mistake() { "{assumption}\n" } else { "" }
-  expect reply == "Stopped {when}.\n{result}\n{caveat}{review}"
-  for step in model.steps(story.position()) {
-    expect session.reply_to(move_name(step.move)) == phrases.game_is_over
-  }
-
-  expect session.reply_to("board") == result
-}
-
-test "a stop on any turn gives the plain model's result, unless it breaks a prediction" (
-  sample: Sample,
-  side: Side,
-  crow: Crow,
-  sips: u8,
-  picks: [u8; 16],
-) {
-  if sample.position().is_over() { return }
-
-  head_start = HeadStart { crow, sips: Int(sips) % 3 }
-  setup = setup_of(setups.describe(setup_from(sample.position(), head_start)))
-  var session = after_typing(setups.describe(setup), side, []), story = Story { setup, steps: [] }
-  for pick in picks {
-    steps = model.steps(story.position())
-    if steps.is_empty() {
-      expect session.reply_to("stop") == phrases.game_is_over
-      return
-    }
-
-    if side.computer == steps[0].crow {
-      story.steps.push(story.best_step())
-    } else {
-      expect_stop(story, side, copy session)
-      step = steps[Int(pick) % steps.size]
-      _ = session.reply_to(move_name(step.move))
-      story.steps.push(step)
-    }
-  }
-}
-
-const commands: List<Text> = [
-  "1a", "1b", "2a", "2b", "3b", "5b", "a", "b", "hint", "undo", "retry 2", "handicap", "handicap 2",
-  "play strong", "new", "stop",
-]
-
 const questions: List<Text> = [
   "why", "why 1", "why 2", "why 1a", "why 2b", "why b", "why 3b at 1", "why 1b at 2", "why 99",
 ]
@@ -235,18 +124,7 @@ test "a player who asks why gets the same game as one who doesn't" (
   var quiet = after_typing("porch", side, []), curious = copy quiet
   for (question, command) in picks {
     _ = curious.reply_to(questions[Int(question) % questions.size])
-    line = commands[Int(command) % commands.size]
+    line = porch_commands[Int(command) % porch_commands.size]
     expect curious.reply_to(line) == quiet.reply_to(line)
-  }
-}
-
-test "no reply but that to a stop says what a review assumes" (side: Side, picks: [u8; 24]) {
-  var session = after_typing("porch heap=1,2,3", side, [])
-  lines = commands + ["review", "why", "board", "stop"]
-  for pick in picks {
-    line = lines[Int(pick) % lines.size]
-    reply = session.reply_to(line)
-    expect reply.count(assumption)
-      == if line == "stop" and reply.contains("Best was") { 1 } else { 0 }
   }
 }
