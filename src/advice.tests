@@ -1,7 +1,7 @@
 import ./game { HeadStart }
 import ./model
 import ./position { Move }
-import ./samples { Sample, setup_from, setup_of }
+import ./samples { Sample, setup_from, setup_of, shrinking }
 
 const one_pebble = "pitchers=1x6:3,2x5:4 heap=2"
 
@@ -120,9 +120,8 @@ test "a review says which moves it couldn't judge" {
 }
 
 test "a review judges the moves after a large game has become small" {
-  setup = setup_of("pitchers=1x6:3,1x6:3,2x5:4,2x6:3,2x4:1,3x4:2 heap=1,2,3,4,5")
   caveat = "Up to move 2, the game was too large to judge."
-  var solver = Solver.new(), game = Game.new(setup)
+  var solver = Solver.new(), game = Game.new(setup_of(shrinking))
   game.play(:drop(1, 0))
   game.play(:drop(2, 1))
   expect review(game, edit solver) == [caveat]

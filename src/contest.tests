@@ -1,5 +1,5 @@
 import ./model
-import ./samples { Sample, setup_from, setup_of }
+import ./samples { Sample, setup_from, setup_of, shrinking }
 
 // Returns the worst lead that the computer ends with, over every way that the player could go on
 // or stop.
@@ -54,7 +54,7 @@ test "a game stops only if the computer already has what it predicted" {
 
 test "in a large game it guesses until it can predict" {
   var solver = Solver.new()
-  game = Game.new(setup_of("pitchers=1x6:3,1x6:3,2x5:4,2x6:3,2x4:1,3x4:2 heap=1,2,3,4,5"))
+  game = Game.new(setup_of(shrinking))
   var contest = Contest.new(game, :strong, edit solver), first: Prediction? = none
   expect contest.prediction is none
 

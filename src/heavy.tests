@@ -1,6 +1,7 @@
 // These tests add pebbles that are too heavy for both crows, which should change no answer.
 import ./command { Side }
 import ./conversation { after_typing }
+import ./samples { shrinking }
 
 test "the computer solves the orchard with two more stones, and wins it" {
   var session = after_typing("orchard heap=1,1,2,3,3,3,5,5,6,7", :long, [])
@@ -59,8 +60,8 @@ test "stones that nobody can lift change no answer, in a small game or a large o
   copies: u8,
   picks: [u8; 12],
 ) {
-  words =
-    each("porch heap=1,1,2,3,5", "pitchers=1x6:3,1x6:3,2x5:4,2x6:3,2x4:1,3x4:2 heap=1,2,3,4,5")
+  // Both setups end with their heap, so the stones can be added to it.
+  words = each("porch heap=1,1,2,3,5", shrinking)
   extra = stones.map(stone => ",{stone}").join("").repeat(1 + Int(copies))
   var plain = after_typing(words, side, []), heavy = after_typing(words + extra, side, [])
   for line in ["hint"] + picks.map(pick => commands[Int(pick) % commands.size]) {

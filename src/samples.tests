@@ -1,4 +1,4 @@
-// Small positions for the other tests.
+// Setups, positions and commands for the other tests.
 import random
 import ./game { HeadStart, Setup }
 import ./pitcher { Pitcher }
@@ -6,6 +6,11 @@ import ./position { Body, Crow, Position, Rules }
 import ./setups
 
 pub const usual_rules = Rules { long: Body { beak: 3, lift: 3 }, strong: Body { beak: 2, lift: 5 } }
+
+// Six pitchers are small with three pebbles, so this is too large to solve until two of its five
+// have been dropped. Unlike the market, it reaches that point at once, and is quick on both sides
+// of it.
+pub const shrinking = "pitchers=1x6:3,1x6:3,2x5:4,2x6:3,2x4:1,3x4:2 heap=1,2,3,4,5"
 
 // In both pitchers the water is just below Long's beak.
 pub fn two_pitchers() -> Position {

@@ -1,6 +1,6 @@
 // Playing, starting again and going back. Handicaps, `stop` and `why` have their own files.
 import ./conversation { after_typing }
-import ./samples { setup_of }
+import ./samples { setup_of, shrinking }
 
 test "two players play a game to its end" {
   var session = after_typing("pitchers=2x5:4 heap=1,4", :both, [])
@@ -107,8 +107,7 @@ test "the computer opens the game if the first move is its own" {
 
 test "it says when it's guessing, and when it has solved the rest" {
   var session = after_typing("porch", :long, [])
-  var transcript =
-    session.reply_to("new pitchers=1x6:3,1x6:3,2x5:4,2x6:3,2x4:1,3x4:2 heap=1,2,3,4,5")
+  var transcript = session.reply_to("new {shrinking}")
   expect transcript.contains("too large to solve")
 
   while session.game().position.moves().first() is some(move) {

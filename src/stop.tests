@@ -1,5 +1,6 @@
 // These tests type `stop` as a player does, and read the replies.
 import ./conversation { Conversation, after_typing }
+import ./samples { shrinking }
 
 const over = "The game is over. Type new for another."
 
@@ -164,7 +165,6 @@ test "a stop says what its review assumes, if that blames a move" {
 }
 
 test "what a review assumes comes before the moves that it couldn't judge" {
-  shrinking = "pitchers=1x6:3,1x6:3,2x5:4,2x6:3,2x4:1,3x4:2 heap=1,2,3,4,5"
   var session = after_typing(shrinking, :both, ["1a", "2b", "3d"])
   expect session.reply_to("stop").contains("""
     Game over: it's a draw.

@@ -1,5 +1,6 @@
 // These tests ask `why` as a player does, and read the replies.
 import ./conversation { Conversation, after_typing }
+import ./samples { shrinking }
 
 fn porch_after_2b(head_start: Str = "", outcome: Str = "Long wins by 1") -> Text {
   """
@@ -275,7 +276,6 @@ test "a move is too large to judge if the position before it is" {
   expect session.reply_to("why 1b at 1") == "Move 1 is too large to judge."
   expect session.reply_to("why 9b") == "The heap has no pebble of that size."
 
-  shrinking = "pitchers=1x6:3,1x6:3,2x5:4,2x6:3,2x4:1,3x4:2 heap=1,2,3,4,5"
   session = after_typing(shrinking, :both, ["1a", "2b", "b"])
   expect session.reply_to("why 2") == "Move 2 is too large to judge."
   expect session.reply_to("why 3").starts_with("Move 3 (Long, drink b) was best.\n")
