@@ -121,7 +121,12 @@ test "a handicap says that it drops the setup's head start" {
   var session = after_typing("porch head-start=strong:4", :both, [])
   told = "Strong's head start of 4 is dropped. A pebble of size 5 is added to the heap."
   expect session.reply_to("handicap").ends_with("  handicap 2: {told}")
-  expect session.reply_to("handicap 2").starts_with("{told} Best play is now a draw.\n")
+  expect session.reply_to("handicap 2").starts_with("""
+    {told} Best play is now a draw.
+
+    New game: pitchers=1x7:4,2x7:6 heap=1,1,2,3,5,5
+
+    """)
 }
 
 test "the list names the handicap in play, and another one takes it back" {
@@ -178,7 +183,8 @@ test "no handicap is offered where none can be" {
   expect session.reply_to("handicap") == "This setup is fair as it is: best play is a draw."
 
   _ = session.reply_to("new market")
-  expect session.reply_to("handicap") == phrases.no_fair_handicap
+  expect session.reply_to("handicap")
+    == "This setup is too large to solve, so I can't tell what's fair."
   expect session.reply_to("handicap 1") == phrases.no_fair_handicap
 }
 

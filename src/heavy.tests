@@ -40,6 +40,39 @@ test "the garden with two more stones has the garden's handicaps and hint" {
     """)
 }
 
+test "a heap that's typed in any order is shown smallest first, with the stones apart" {
+  var session = after_typing("pitchers=1x21:18,2x5:4 heap=9,2,1,9,4", :long, [])
+  expect session.reply_to("new") == """
+
+    New game: pitchers=1x21:18,2x5:4 heap=1,2,4,9,9
+    You're Long and I'm Strong. I've solved this setup, and I'll lose by at most 1.
+
+    Pitcher  Water  Room  Long     Strong
+    a           18     3  needs 1  needs 2
+    b            4     6  needs 1  needs 3
+
+    Heap: 1 2 and 4 (Strong only) and 9 9 (too heavy for both)
+    Sips: Long 0, Strong 0
+    Your move, Long.
+    """
+  expect session.reply_to("2b") == """
+    1. Long drops 2 in b.
+    That helps me: I'll win by at least 3.
+    2. Strong drops 4 in b. Splash! Strong goes again.
+    3. Strong drinks 4 sips from b.
+
+    Pitcher  Water  Room  Long     Strong
+    a           18     3  needs 1  needs 2
+    b            0     4  -        -
+
+    Heap: 1 and 9 9 (too heavy for both)
+    Sips: Long 0, Strong 4
+    Your move, Long.
+    """
+  expect session.reply_to("moves") == "drop 1 a  best\ndrop 1 b  gives away 1 sip"
+  expect session.reply_to("9a") == "Long can't lift more than 3."
+}
+
 // No handicap lets a crow lift one of these. The list is repeated, to make heaps of any size.
 type Stones = List<Stone> where 1 <= it.size <= 12
 type Stone = Int where 7 <= it <= 1000

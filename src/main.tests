@@ -12,6 +12,9 @@ test "the command line chooses the setup" with scenarios {
       stderr: "crows: Long's beak has to be longer than Strong's.\n",
     }
 
+    expect run_command("porch lifts=5,5")
+      == CommandResult { exit_code: 2, stderr: "crows: Strong has to lift more than Long.\n" }
+
     expect run_command("--play strong porch").stdout.ends_with("Your move, Strong.\n")
     expect run_command("--play both porch").stdout.ends_with("Long to move.\n")
     expect run_command("--help").stdout.contains("usage")
@@ -27,5 +30,21 @@ test "it reads lines until quit, or until the input ends" with scenarios {
     ended = run_command("porch", input: concat([[u8(0xff)], "\nhelp"]))
     expect ended.exit_code == 0 and ended.stdout.contains("I don't understand that.")
     expect ended.stdout.ends_with("board, rules, help, quit\n")
+  })
+}
+
+test "it greets the player, and exit leaves as quit does" with scenarios {
+  with_tool(() => {
+    opened = run_command("--play strong porch")
+    expect opened.stdout.starts_with("""
+      Crows at the Pitchers
+      Type 2b to drop a pebble of size 2 in pitcher b, and b to drink from it.
+      Type rules to learn the game, handicap to make it fair, or help for all the commands.
+
+      New game: pitchers=1x7:4,2x7:6 heap=1,1,2,3,5
+      You're Strong and I'm Long. I've solved this setup, and I'll win by at least 1.
+      1. Long drops 2 in b.
+      """)
+    expect run_command("--play strong porch", input: "exit\nrules\n") == opened
   })
 }

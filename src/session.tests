@@ -27,6 +27,16 @@ test "a refused line says why, and changes nothing" {
   expect session.reply_to("a") == "Long can't reach any water in a."
   expect session.reply_to("caw") == "I don't understand that. Type help for the commands."
   expect session.reply_to("new beaks=1,1") == "Long's beak has to be longer than Strong's."
+  expect session.reply_to("new attic")
+    == "A setup is one of porch, garden, orchard, market or random, and then any words like heap=1,2,2,5."
+  expect session.reply_to("new pitchers=2x3:7")
+    == "A pitcher can't hold more water than its width times its height."
+  expect session.reply_to("new heap=0")
+    == "A width, height, pebble, beak or lift is a number from 1 to 1000."
+  expect session.reply_to("new splash=1")
+    == "I can't read that. For example, splash=yes or splash=no says if a heavy stone earns another turn."
+  expect session.reply_to("new heap=") == "Neither crow has a move in that setup."
+  expect session.reply_to("moves") == "drop 1 a  best"
   expect session.game() == before
 }
 
@@ -64,6 +74,57 @@ test "a command that only shows something leaves the game alone" {
   expect setups.Named.all.all(named => listing.contains(named.summary))
   expect setups.Key.all.all(key => listing.contains(key.form))
   expect session.contest() == before
+}
+
+test "moves lists the largest pebble first, and each pebble by pitcher" {
+  var session = after_typing("porch", :strong, [])
+  expect session.reply_to("moves") == """
+    drop 5 b  best
+    drop 3 a  gives away 2 sips
+    drop 3 b  best
+    drop 1 a  best
+    drop 1 b  gives away 2 sips
+    """
+}
+
+test "help lists the commands, and setups the names and the words" {
+  var session = after_typing("porch", :strong, [])
+  expect session.reply_to("help") == """
+    drop 2 b, or 2b  drop a pebble of size 2 in pitcher b
+    drink b, or b    drink from pitcher b
+    hint             show a best move
+    moves            list your moves, and what each would give away
+    review           show which moves so far gave away a sip
+    why              show the best play after the worst move, and after a better one
+    why 3            the same for move 3
+    why 2b           the same for a move that could be played now
+    why 2b at 3      the same for that move in place of move 3
+    stop             end the game here, and count the sips drunk so far
+    retry 3          replay the game up to move 3, and try something else there
+    undo             retry your last move
+    handicap         list the fair handicaps for this setup
+    handicap 2       start again with the second of them
+    new              start this setup again
+    new SETUP        start another, as in: new orchard
+    play strong      start again as Strong. You can also play long, or both
+    setups           list the setups, and the words that change one
+    board, rules, help, quit
+    """
+  expect session.reply_to("setups") == """
+    porch    two pitchers, for a first game
+    garden   Long can win, by one opening
+    orchard  Strong has the edge
+    market   too large to solve at first
+    random   three pitchers and seven pebbles, dealt afresh
+    These words can follow a name. With no name, they change the garden.
+      pitchers=1x6:3,2x5:4 gives each one's width x height : water
+      heap=1,2,2,5 gives the pebbles' sizes
+      beaks=3,2 gives the rows that Long and Strong reach
+      lifts=3,5 gives the largest pebble that Long and Strong lift
+      first=long or first=strong says who begins
+      splash=yes or splash=no says if a heavy stone earns another turn
+      head-start=strong:2 gives a crow sips to begin with
+    """
 }
 
 test "no line crashes it" (line: Text) {
@@ -160,6 +221,24 @@ test "retry goes back to any move, even after the game is over" {
   expect session.reply_to("retry {number}") == "There's no move {number} to retry."
   expect session.reply_to("retry 2").ends_with("Strong to move.")
   expect session.game() == after_one
+}
+
+test "a retry of a large game's first small position is judged afresh" {
+  var session = after_typing(shrinking, :both, ["1a", "2b"])
+  board = session.reply_to("board")
+  expect session.reply_to("b").starts_with("3. Long drinks 2 sips from b.\n")
+  expect session.reply_to("review") == """
+    Up to move 2, the game was too large to judge.
+    No later move gave away a sip.
+    """
+  expect session.reply_to("retry 3") == "Back to move 3.\n{board}"
+  expect session.reply_to("3d")
+    .ends_with("Heap: 4 5 (Strong only)\nSips: Long 0, Strong 0\nStrong to move.")
+  expect session.reply_to("review") == """
+    Up to move 2, the game was too large to judge.
+    Move 3 (Long, drop 3 d) gave away 2 sips. Best was drink a.
+    Type why 3 to see the worst.
+    """
 }
 
 test "a handicap and a retry are announced by themselves, and so is each move" {
