@@ -1,7 +1,7 @@
 import ./game { HeadStart }
 import ./model
 import ./position { Move }
-import ./samples { Sample, setup_from, setup_of, shrinking }
+import ./samples { Sample, setup_of, shrinking }
 
 const one_pebble = "pitchers=1x6:3,2x5:4 heap=2"
 
@@ -26,13 +26,14 @@ test "every hint in a game gives the plain model's result" (
   head_start: HeadStart,
   picks: [u8; 12],
 ) {
-  var solver = Solver.new(), game = Game.new(setup_from(sample.position(), head_start))
+  var solver = Solver.new(), game = Game.new(sample.setup(head_start))
   var lead = if head_start.crow == :long { head_start.sips } else { -head_start.sips }
   for pick in picks {
     before = copy game.position
     moves = before.moves()
     if moves.is_empty() { break }
-    expect hint(game, edit solver).ends_with(", {outcome(lead + model.long_gain(before))}.")
+    expect hint(game, edit solver)
+      .ends_with(", {outcome(lead + model.long_gain(model.layout_of(before)))}.")
 
     game.play(moves[Int(pick) % moves.size])
     sips = before.water() - game.position.water()
@@ -49,7 +50,7 @@ test "each choice is listed with its cost" {
 }
 
 test "each choice costs what it does in the plain model" (sample: Sample) {
-  game = Game.new(setup_from(sample.position()))
+  game = Game.new(sample.setup())
   before = game.position
   if before.is_over() { return }
 
@@ -58,10 +59,10 @@ test "each choice costs what it does in the plain model" (sample: Sample) {
   expect lines.size == before.moves().size
 
   sign = if before.turn == :long { 1 } else { -1 }
-  best = sign * model.long_gain(before)
+  best = sign * model.long_gain(model.layout_of(before))
   for index, move in before.moves() {
     after = before.after(move)
-    lost = best - (before.water() - after.water() + sign * model.long_gain(after))
+    lost = best - (before.water() - after.water() + sign * model.long_gain(model.layout_of(after)))
     remark = if lost == 0 { "best" } else { "gives away {lost.with_noun("sip", "sips")}" }
     expect lines[index] == "{move_name(move)} ".pad_end(10) + remark
   }

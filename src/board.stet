@@ -86,7 +86,7 @@ fn prospect(pitcher: Pitcher, beak: Measure) -> Text {
 }
 
 fn heap_line(position: Position) -> Text {
-  if position.heap.is_empty() { return "Heap: empty" }
+  if position.heap.sizes.is_empty() { return "Heap: empty" }
 
   (long, strong) = (position.rules.long.lift, position.rules.strong.lift)
   groups = [
@@ -97,8 +97,8 @@ fn heap_line(position: Position) -> Text {
 
   var parts = List<Text>()
   for (pebbles, note) in groups {
-    if not pebbles.is_empty() {
-      parts.push(pebbles.sorted().map(size => "{size}").join(" ") + note)
+    if not pebbles.sizes.is_empty() {
+      parts.push(pebbles.smallest_first().map(size => "{size}").join(" ") + note)
     }
   }
 

@@ -1,5 +1,5 @@
 import ./model
-import ./samples { Sample, setup_from, setup_of }
+import ./samples { Sample, setup_of }
 
 test "it names the sips that a move gave away, and a better move" {
   var solver = Solver.new()
@@ -14,8 +14,8 @@ test "the blame adds up to the gap between best play and the result" (
   sample: Sample,
   picks: [u8; 16],
 ) {
-  var solver = Solver.new(), game = Game.new(setup_from(sample.position()))
-  var expected = model.long_gain(sample.position())
+  var solver = Solver.new(), game = Game.new(sample.setup())
+  var expected = model.long_gain(sample.layout())
   for pick in picks {
     moves = game.position.moves()
     if moves.is_empty() { break }

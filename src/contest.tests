@@ -1,5 +1,5 @@
 import ./model
-import ./samples { Sample, setup_from, setup_of, shrinking }
+import ./samples { Sample, setup_of, shrinking }
 
 // Returns the worst lead that the computer ends with, over every way that the player could go on
 // or stop.
@@ -23,8 +23,8 @@ fn worst_lead(take contest: Contest, crow: Crow, edit solver: Solver) -> Int {
 
 test "no line of play holds the computer below its prediction" (sample: Sample, crow: Crow) {
   var solver = Solver.new()
-  contest = Contest.new(Game.new(setup_from(sample.position())), crow, edit solver)
-  gain = model.long_gain(sample.position())
+  contest = Contest.new(Game.new(sample.setup()), crow, edit solver)
+  gain = model.long_gain(sample.layout())
   lead = if crow == :long { gain } else { -gain }
   expect contest.prediction == Prediction { crow, lead }
   expect worst_lead(contest, crow, edit solver) == lead

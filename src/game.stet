@@ -1,4 +1,5 @@
 // A game in progress: where it began, the moves so far and the score.
+import ./pebbles { Pebbles }
 import ./pitcher { Measure, Volume, max_measure }
 import ./position { Crow, Move, Pitchers, Position, Rules, all_stone, max_pitchers }
 
@@ -18,7 +19,7 @@ pub fn HeadStart.lead(self, crow: Crow) -> Int {
 pub data Setup {
   rules: Rules,
   pitchers: Pitchers,
-  heap: List<Measure>,
+  heap: Pebbles,
   first: Crow = :long,
   head_start: HeadStart = HeadStart {},
 }
@@ -29,15 +30,14 @@ pub fn Setup.start(self) -> Position {
   claim never panics
   claim terminates
   claim result.rules == @rules and result.pitchers == @pitchers
-  claim is_permutation(result.heap, @heap.filter(pebble => @rules.is_liftable(pebble)))
-  claim every at in 1..result.heap.size { result.heap[at - 1] >= result.heap[at] }
+  claim result.heap.sizes == @heap.sizes.filter(pebble => @rules.is_liftable(pebble))
 
   // The crow that's named first begins, unless it has no move.
   claim (result.turn == @first) == result.can_move(@first)
 
   heap = @heap.filter(pebble => @rules.is_liftable(pebble))
   var position = Position { rules: @rules, pitchers: @pitchers, heap, turn: @first }
-  position.tidy()
+  position.give_turn(@first)
   position
 }
 
@@ -46,16 +46,20 @@ pub proof fn heavy_pebbles_change_nothing(plain: Setup, heavy: Setup, extra: [Me
   require heavy.rules == plain.rules
     and heavy.pitchers == plain.pitchers
     and heavy.first == plain.first
-  require is_permutation(heavy.heap, plain.heap + extra)
+  require is_permutation(heavy.heap.sizes, plain.heap.sizes + extra)
   require every pebble in extra {
     pebble > plain.rules.long.lift and pebble > plain.rules.strong.lift
   }
 
   claim heavy.start() == plain.start()
 
-  permutation_filter(heavy.heap, plain.heap + extra, pebble => plain.rules.is_liftable(pebble))
+  permutation_filter(
+    heavy.heap.sizes,
+    plain.heap.sizes + extra,
+    pebble => plain.rules.is_liftable(pebble),
+  )
   filter_none(extra, pebble => plain.rules.is_liftable(pebble))
-  permutation_sorted(heavy.start().heap, plain.start().heap, (a, b) => a > b)
+  permutation_sorted(heavy.start().heap.sizes, plain.start().heap.sizes, (a, b) => a > b)
 }
 
 pub data Turn { before: Position, move: Move } where before.allows(move)
@@ -142,7 +146,7 @@ pub fn Game.shown_position(self) -> Position {
   claim every move: Move { result.allows(move) == @position.allows(move) }
 
   too_heavy = @setup.heap.filter(pebble => not @setup.rules.is_liftable(pebble))
-  Position { ..@position, heap: too_heavy + @position.heap }
+  Position { ..@position, heap: Pebbles.of(too_heavy.sizes + @position.heap.sizes) }
 }
 
 pub fn Game.drunk(self, crow: Crow) -> Size {

@@ -1,8 +1,9 @@
-import ./samples { Sample, setup_from, two_pitchers }
+import ./samples { Sample, setup_of }
+
+const words = "pitchers=1x6:3,2x5:4 heap=1,2,2,4"
 
 test "the lead counts both crows' sips and the head start" {
-  head_start = HeadStart { crow: :strong, sips: 3 }
-  var game = Game.new(setup_from(two_pitchers(), head_start))
+  var game = Game.new(setup_of("{words} head-start=strong:3"))
   game.play(:drop(2, 0))
   game.play(:drink(0))
   game.play(:drop(2, 1))
@@ -17,7 +18,7 @@ test "a replay gives each earlier state of the game" (
   head_start: HeadStart,
   picks: [u8; 12],
 ) {
-  var game = Game.new(setup_from(sample.position(), head_start)), states = List<Game>()
+  var game = Game.new(sample.setup(head_start)), states = List<Game>()
   for pick in picks {
     states.push(game)
     moves = game.position.moves()
@@ -29,7 +30,7 @@ test "a replay gives each earlier state of the game" (
 }
 
 test "a stopped game is over as it stands, and a replay of it isn't" {
-  var game = Game.new(setup_from(two_pitchers()))
+  var game = Game.new(setup_of(words))
   game.play(:drop(2, 0))
   game.play(:drink(0))
   before = copy game

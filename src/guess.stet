@@ -18,10 +18,10 @@ pub fn guess(position: Position) -> Move {
 }
 
 // Trying a move copies the position.
-fn copy_effort(position: Position) -> Int { position.heap.size + position.pitchers.size }
+fn copy_effort(position: Position) -> Int { position.heap.sizes.size + position.pitchers.size }
 
 fn affordable_depth(position: Position) -> Int {
-  most_moves = position.pitchers.size * (Set.of(position.heap).size + 1)
+  most_moves = position.pitchers.size * (Set.of(position.heap.sizes).size + 1)
   var depth = 1, effort = most_moves * copy_effort(position)
   while depth < max_depth and effort <= max_effort / most_moves {
     depth += 1

@@ -30,14 +30,14 @@ pub proof fn an_offered_game_is_a_draw(offer: Offer, crow: Crow) {
   claim final_lead(Game.new(offer.setup), crow) == 0
 }
 
-// Whether `changed` is the setup with the handicap's change, and with no other. As in any setup,
-// the order of the heap doesn't count.
+// Whether `changed` is the setup with the handicap's change, and with no other.
 pub spec fn is_applied(setup: Setup, handicap: Handicap, changed: Setup) -> Bool {
   first = if handicap is :first_move(crow) { crow } else { setup.first }
+  (before, after) = (setup.heap.sizes, changed.heap.sizes)
   has_heap = match handicap {
-    :without_pebble(pebble) => is_permutation(changed.heap + [pebble], setup.heap)
-    :extra_pebble(pebble) => is_permutation(changed.heap, setup.heap + [pebble])
-    else => is_permutation(changed.heap, setup.heap)
+    :without_pebble(pebble) => is_permutation(after + [pebble], before)
+    :extra_pebble(pebble) => is_permutation(after, before + [pebble])
+    else => after == before
   }
 
   has_head_start = if handicap is :head_start(given) {
@@ -213,7 +213,7 @@ fn heap_changes(setup: Setup) -> List<Handicap> {
         and not is_idle(setup, handicap))
   }
 
-  sizes = Set.of(setup.heap.sorted().filter(pebble => setup.rules.is_liftable(pebble)))
+  sizes = Set.of(setup.heap.smallest_first().filter(pebble => setup.rules.is_liftable(pebble)))
   prove every size: Measure {
     sizes.has(size) == (setup.heap.has(size) and setup.rules.is_liftable(size))
   }
@@ -270,11 +270,9 @@ fn apply(setup: Setup, handicap: Handicap) -> Setup {
     :beak(:strong, rows) => changed.rules.strong.beak = rows
     :lift(:long, largest) => changed.rules.long.lift = largest
     :lift(:strong, largest) => changed.rules.strong.lift = largest
-    :without_pebble(pebble) =>
-      _ = changed.heap.remove(changed.heap.find(pebble) else panic("the pebble is in the heap"))
-    :extra_pebble(pebble) => changed.heap.push(pebble)
+    :without_pebble(pebble) => changed.heap.remove(pebble)
+    :extra_pebble(pebble) => changed.heap.add(pebble)
   }
 
-  changed.heap.sort()
   changed
 }

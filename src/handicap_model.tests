@@ -3,18 +3,18 @@
 import ./conversation { after_typing }
 import ./game { Game, HeadStart, Setup }
 import ./handicap { survey }
-import ./model
+import ./model { Layout }
 import ./phrases
 import ./pitcher { Measure, Pitcher }
-import ./position { Body, Crow, Position, Rules }
-import ./samples { Sample, setup_from, setup_of }
+import ./position { Body, Crow, Rules }
+import ./samples { Sample, setup_of }
 import ./setups
 import ./solver { Solver }
 
 test "each offer is a draw in the plain model" (sample: Sample) {
   var solver = Solver.new()
-  found = survey(setup_from(sample.position()), edit solver) else panic("a sample is small")
-  expect found.long_lead == model.long_gain(sample.position())
+  found = survey(sample.setup(), edit solver) else panic("a sample is small")
+  expect found.long_lead == model.long_gain(sample.layout())
   for offer in found.offers {
     head_start = offer.setup.head_start
     extra = if head_start.crow == :long { head_start.sips } else { -head_start.sips }
@@ -44,9 +44,8 @@ fn as_told(setup: Setup, sentence: Str, named: Setup) -> Setup {
     [_, "moves", "first"] => told.first = crow
     [_, "beak", "reaches", _, _] => body.beak = number
     [_, "lifts", "pebbles", ..] => body.lift = number
-    [.., "added", "to", "the", "heap"] => told.heap.push(number)
-    [.., "taken", "from", "the", "heap"] =>
-      _ = told.heap.remove(told.heap.find(number) else panic("it has no such pebble"))
+    [.., "added", "to", "the", "heap"] => told.heap.add(number)
+    [.., "taken", "from", "the", "heap"] => told.heap.remove(number)
     ["best", "play", "is", "now", "a", "draw"] => {}
     else => panic("the test can't read '{sentence}'")
   }
@@ -67,7 +66,7 @@ test "handicaps change the game just as the player is told" (
   if sample.position().is_over() { return }
 
   head_start = HeadStart { crow, sips: Int(sips) % 3 }
-  var session = after_typing(setups.describe(setup_from(sample.position(), head_start)), :both, [])
+  var session = after_typing(setups.describe(sample.setup(head_start)), :both, [])
   named = session.game().setup
   for pick in picks {
     var expected = session.game().setup
@@ -95,8 +94,8 @@ test "handicaps change the game just as the player is told" (
   }
 }
 
-// The words that a player would type for this position, whether or not its first crow has a move.
-fn words_for(named: Position) -> Text {
+// The words that a player would type for this layout, whether or not its first crow has a move.
+fn words_for(named: Layout) -> Text {
   Rules { long, strong, .. } = named.rules
   pitchers = named.pitchers.map(pitcher => "{pitcher.width}x{pitcher.height}:{pitcher.water}")
   heap = named.heap.map(pebble => "{pebble}")
@@ -104,21 +103,21 @@ fn words_for(named: Position) -> Text {
     + "beaks={long.beak},{strong.beak} lifts={long.lift},{strong.lift}"
 }
 
-fn with_body(named: Position, crow: Crow, body: Body) -> Position {
+fn with_body(named: Layout, crow: Crow, body: Body) -> Layout {
   rules = if crow == :long {
     Rules { ..named.rules, long: body }
   } else {
     Rules { ..named.rules, strong: body }
   }
 
-  Position { ..named, rules }
+  Layout { ..named, rules }
 }
 
 // Lists each change that's tried besides a head start, as its sentence and what it makes.
-fn changes(named: Position) -> List<(Text, Position)> {
+fn changes(named: Layout) -> List<(Text, Layout)> {
   other = named.turn.rival()
-  var found: List<(Text, Position)> = [
-    ("{other.title} moves first.", Position { ..named, turn: other }),
+  var found: List<(Text, Layout)> = [
+    ("{other.title} moves first.", Layout { ..named, turn: other }),
   ]
   for crow in Crow.all {
     body = named.rules.body(crow)
@@ -133,7 +132,7 @@ fn changes(named: Position) -> List<(Text, Position)> {
 
   for pebble in Set.of(named.heap.sorted()) {
     var fewer = copy named, more = copy named
-    fewer.remove_pebble(pebble)
+    _ = fewer.heap.remove(named.heap.find(pebble) else panic("it's one of the heap's sizes"))
     more.heap.push(pebble)
     found.push(("A pebble of size {pebble} is taken from the heap.", fewer))
     found.push(("A pebble of size {pebble} is added to the heap.", more))
@@ -144,7 +143,7 @@ fn changes(named: Position) -> List<(Text, Position)> {
 
 // Long has no first move in many of these setups, and Strong has none in some.
 test "the handicaps are the changes that draw when they're typed, and give the same games" {
-  named = Position {
+  named = Layout {
     rules: Rules { long: Body { beak: 4, lift: 2 }, strong: Body { beak: 2, lift: 4 } },
     pitchers: [
       Pitcher { width: 1, height: 6, water: each(1, 2, 4) },

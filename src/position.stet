@@ -1,4 +1,5 @@
 // The rules of play: which moves a crow has, and what each one does.
+import ./pebbles { Pebbles }
 import ./pitcher { Measure, Pitcher, Volume }
 
 pub const max_pitchers = 26  // Each has a letter.
@@ -49,7 +50,7 @@ pub type Refusal = no_such_pitcher | not_in_heap | too_heavy | would_spill | out
 pub type Pitchers = List<Pitcher> where it.size <= max_pitchers
 
 // All that decides how a game can go on. It has no scores, since they don't change what's best.
-pub data Position { rules: Rules, pitchers: Pitchers, heap: List<Measure>, turn: Crow }
+pub data Position { rules: Rules, pitchers: Pitchers, heap: Pebbles, turn: Crow }
 
 pub fn Position.water(self) -> Int { @pitchers.sum(pitcher => pitcher.water) }
 
@@ -90,9 +91,8 @@ pub fn Position.moves(self) -> List<Move> {
     if pitcher.reach(body.beak) > 0 { moves.push(:drink(at)) }
   }
 
-  for index, pebble in @heap {
-    // A game keeps its heap sorted, so equal pebbles are neighbors.
-    is_repeat = index > 0 and @heap[index - 1] == pebble
+  for index, pebble in @heap.sizes {
+    is_repeat = index > 0 and @heap.sizes[index - 1] == pebble
     if is_repeat or pebble > body.lift { continue }
     for at, pitcher in @pitchers {
       if pebble <= pitcher.room() { moves.push(:drop(pebble, at)) }
@@ -115,7 +115,7 @@ pub fn Position.can_move(self, crow: Crow) -> Bool {
 
   // Trying only the pitcher with the most room keeps this to one pass over the heap.
   roomiest = @pitchers.find_max_by(pitcher => pitcher.room()) else return false
-  for pebble in @heap {
+  for pebble in @heap.sizes {
     if pebble <= body.lift and pebble <= @pitchers[roomiest].room() {
       prove @refusal(crow, :drop(pebble, roomiest)) is none
       return true
@@ -137,22 +137,6 @@ pub fn Position.give_turn(edit self, crow: Crow) {
   claim (@turn == crow) == @can_move(crow)
 
   @turn = if @can_move(crow) { crow } else { crow.rival() }
-}
-
-// Readies a starting position. With the largest pebbles first, equal heaps compare as equal and
-// the solver tries the boldest drops first.
-pub fn Position.tidy(edit self) {
-  claim @rules == old @rules and @pitchers == old @pitchers and is_permutation(@heap, old @heap)
-  claim (@turn == old @turn) == @can_move(old @turn)
-
-  @heap.sort_by(pebble => -pebble)
-  @give_turn(@turn)
-}
-
-pub fn Position.remove_pebble(edit self, pebble: Measure) {
-  proved require @heap.has(pebble)
-
-  _ = @heap.remove(@heap.find(pebble) else panic("the pebble is in the heap"))
 }
 
 // A stone that the rival couldn't lift startles it, so the same crow goes again.
@@ -183,7 +167,7 @@ pub fn Position.after(self, move: Move) -> Position {
 
   // A drop takes just that one pebble from the heap, and puts it in the pitcher.
   claim if move is :drop(pebble, at) {
-    is_permutation(result.heap + [pebble], @heap)
+    is_permutation(result.heap.sizes + [pebble], @heap.sizes)
       and result.pitchers[at] == Pitcher { ..@pitchers[at], stones: @pitchers[at].stones + pebble }
   }
 
@@ -211,7 +195,7 @@ pub fn Position.after(self, move: Move) -> Position {
   var next = copy self
   match move {
     :drop(pebble, at) => {
-      next.remove_pebble(pebble)
+      next.heap.remove(pebble)
       next.pitchers[at] = @pitchers[at].with_pebble(pebble)
     }
     :drink(at) => next.pitchers[at] = @pitchers[at].after_drink(@rules.body(@turn).beak)
@@ -241,10 +225,10 @@ pub spec fn due_after(position: Position, move: Move) -> Crow {
 }
 
 pub spec fn all_stone(position: Position) -> Int {
-  position.heap.sum() + position.pitchers.sum(pitcher => pitcher.stones)
+  position.heap.sizes.sum() + position.pitchers.sum(pitcher => pitcher.stones)
 }
 
 // Each move uses up a pebble or at least one sip.
 pub spec fn most_moves_left(position: Position) -> Int {
-  position.heap.size + position.pitchers.sum(pitcher => pitcher.water)
+  position.heap.sizes.size + position.pitchers.sum(pitcher => pitcher.water)
 }

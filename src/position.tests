@@ -29,7 +29,7 @@ test "a heavy stone earns another turn, unless splashes are off" {
 }
 
 test "a crow with no move is skipped, and the game ends when both have none" {
-  dropped = Position { ..two_pitchers(), heap: [2] }.after(:drop(2, 1))
+  dropped = Position { ..two_pitchers(), heap: Pebbles.of([2]) }.after(:drop(2, 1))
   expect dropped.turn == :long and not dropped.is_over()
   expect dropped.after(:drink(1)).is_over()
 }
@@ -47,7 +47,7 @@ test "a move changes one pitcher, and takes only its own pebble" (sample: Sample
     match move {
       :drop(pebble, at) => {
         expected[at].stones += pebble
-        expect (next.heap + [pebble]).sorted() == position.heap.sorted()
+        expect (next.heap.sizes + [pebble]).sorted() == position.heap.sizes.sorted()
       }
       :drink(at) => {
         expected[at].water -= position.sips(move)

@@ -1,11 +1,13 @@
 // Setups, positions and commands for the other tests.
 import random
 import ./game { HeadStart, Setup }
+import ./model { Layout }
+import ./pebbles { Pebbles }
 import ./pitcher { Pitcher }
 import ./position { Body, Crow, Position, Rules }
 import ./setups
 
-pub const usual_rules = Rules { long: Body { beak: 3, lift: 3 }, strong: Body { beak: 2, lift: 5 } }
+const usual_rules = Rules { long: Body { beak: 3, lift: 3 }, strong: Body { beak: 2, lift: 5 } }
 
 // Six pitchers are small with three pebbles, so this is too large to solve until two of its five
 // have been dropped. Unlike the market, it reaches that point at once, and is quick on both sides
@@ -20,12 +22,12 @@ pub fn two_pitchers() -> Position {
       Pitcher { width: 1, height: 6, water: 3 },
       Pitcher { width: 2, height: 5, water: 4 },
     ],
-    heap: [4, 2, 2, 1],
+    heap: Pebbles.of([4, 2, 2, 1]),
     turn: :long,
   }
 }
 
-// Any bytes describe a position that's small enough to try every line of play in.
+// Any bytes describe a setup that's small enough to try every line of play in.
 pub data Sample {
   pitchers: [(u8, u8, u8); 2],
   heap: [u8; 4],
@@ -35,8 +37,8 @@ pub data Sample {
   first: Crow,
 }
 
-pub fn Sample.position(self) -> Position {
-  var position = Position {
+pub fn Sample.layout(self) -> Layout {
+  Layout {
     rules: Rules {
       long: Body { beak: 2 + Int(@beak) % 2, lift: 1 + Int(@lift) % 3 },
       strong: Body { beak: 1, lift: 4 },
@@ -50,20 +52,18 @@ pub fn Sample.position(self) -> Position {
     heap: @heap.map(size => 1 + Int(size) % 5),
     turn: @first,
   }
-
-  position.give_turn(@first)
-  position
 }
+
+pub fn Sample.setup(self, head_start: HeadStart = HeadStart {}) -> Setup {
+  Layout { rules, pitchers, heap, turn } = @layout()
+  Setup { rules, pitchers, heap: Pebbles.of(heap), first: turn, head_start }
+}
+
+pub fn Sample.position(self) -> Position { @setup().start() }
 
 pub fn setup_of(words: Str) -> Setup {
   var rng = random.new(1)
   setups.parse(words, edit rng)
-}
-
-// Returns the setup that names this position's crow first.
-pub fn setup_from(position: Position, head_start: HeadStart = HeadStart {}) -> Setup {
-  Position { rules, pitchers, heap, turn } = position
-  Setup { rules, pitchers, heap: heap.sorted(), first: turn, head_start }
 }
 
 // Lines that a player might type in the porch, for the tests that draw a session from them.

@@ -1,6 +1,7 @@
 // The named setups, random ones, and the words that describe any other.
 import random
 import ./game { HeadStart, Setup, Sips }
+import ./pebbles { Pebbles }
 import ./pitcher { Measure, Pitcher, Volume, max_measure }
 import ./position { Body, Crow, Pitchers, Position, Rules, max_pitchers }
 
@@ -71,7 +72,7 @@ pub fn flaw(position: Position) -> Problem? {
 pub fn parse(text: Str, edit rng: random.Rng) -> Setup {
   claim if succeeds { is_playable(result.start()) and not result.start().is_over() }
 
-  var setup = Setup { rules: usual_rules, pitchers: [], heap: [] }
+  var setup = Setup { rules: usual_rules, pitchers: [], heap: Pebbles.of([]) }
   apply_words(edit setup, Named.garden.words)
   for index, word in text.words().list() {
     if index == 0 and word == "random" {
@@ -83,8 +84,6 @@ pub fn parse(text: Str, edit rng: random.Rng) -> Setup {
     }
   }
 
-  // With their heaps sorted, setups that give the same game compare as equal.
-  setup.heap.sort()
   if flaw(setup.start()) is some(problem) { fail problem }
   setup
 }
@@ -97,9 +96,9 @@ fn deal(edit setup: Setup, edit rng: random.Rng) {
     Pitcher { width, height, water: (height - 3) * width - rng.between(0, width) }
   })
 
-  setup.heap.clear()
-  for _ in 0..5 { setup.heap.push(rng.between(1, 3)) }
-  for _ in 0..2 { setup.heap.push(rng.between(4, 5)) }
+  light: List<Measure> = List.filled_by(5, _ => rng.between(1, 3))
+  stones: List<Measure> = List.filled_by(2, _ => rng.between(4, 5))
+  setup.heap = Pebbles.of(light + stones)
 }
 
 fn apply_words(edit setup: Setup, words: Str) {
@@ -117,7 +116,7 @@ fn apply(edit setup: Setup, key: Key, value: Str) {
       if pitchers.size > max_pitchers { fail Problem.too_many_pitchers }
       setup.pitchers = pitchers
     }
-    :heap => setup.heap = if value.is_empty() { [] } else { parse_measures(key, value) }
+    :heap => setup.heap = Pebbles.of(if value.is_empty() { [] } else { parse_measures(key, value) })
     :beaks => (setup.rules.long.beak, setup.rules.strong.beak) = parse_pair(key, value)
     :lifts => (setup.rules.long.lift, setup.rules.strong.lift) = parse_pair(key, value)
     :first => setup.first = Crow.from_name(value) else fail Problem.bad_value(key)
@@ -163,7 +162,7 @@ fn parse_head_start(text: Str) -> HeadStart? {
 pub fn describe(setup: Setup) -> Text {
   (long, strong) = (setup.rules.long, setup.rules.strong)
   pitchers = setup.pitchers.map(pitcher => "{pitcher.width}x{pitcher.height}:{pitcher.water}")
-  heap = setup.heap.sorted().map(pebble => "{pebble}")
+  heap = setup.heap.smallest_first().map(pebble => "{pebble}")
   var words = "pitchers={pitchers.join(",")} heap={heap.join(",")}"
 
   if (long.beak, strong.beak) != (usual_rules.long.beak, usual_rules.strong.beak) {

@@ -1,10 +1,18 @@
-import ./samples { Sample, setup_from, setup_of, two_pitchers }
+import ./samples { Sample, setup_of }
 import ./solver { Solver }
 
 test "words change the named setup, or else the garden" {
-  expect setup_of("pitchers=1x6:3,2x5:4 heap=2,1,4,2") == setup_from(two_pitchers())
+  expect setup_of("pitchers=1x6:3,2x5:4 heap=2,1,4,2") == Setup {
+    rules: Rules { long: Body { beak: 3, lift: 3 }, strong: Body { beak: 2, lift: 5 } },
+    pitchers: [
+      Pitcher { width: 1, height: 6, water: 3 },
+      Pitcher { width: 2, height: 5, water: 4 },
+    ],
+    heap: Pebbles.of([4, 2, 2, 1]),
+  }
+
   expect setup_of("") == setup_of("garden")
-  expect setup_of("porch heap=2") == Setup { ..setup_of("porch"), heap: [2] }
+  expect setup_of("porch heap=2") == Setup { ..setup_of("porch"), heap: Pebbles.of([2]) }
   expect setup_of("head-start=strong:2").head_start == HeadStart { crow: :strong, sips: 2 }
   expect setup_of("beaks=5,1 lifts=2,4 splash=no").rules == Rules {
     long: Body { beak: 5, lift: 2 },
@@ -48,7 +56,7 @@ test "other values in the wrong form are refused" {
 }
 
 test "a setup's description reads back" (sample: Sample, head_start: HeadStart) {
-  var setup = setup_from(sample.position(), head_start)
+  var setup = sample.setup(head_start)
   if head_start.sips == 0 { setup.head_start = HeadStart {} }
   if setup.start().is_over() {
     expect setup_of(describe(setup)) fails :no_moves

@@ -32,7 +32,7 @@ spec fn moves_at(position: Position, at: Size) -> [Move] {
     result.has(move) == (position.allows(move) and move.pitcher() == at)
   }
 
-  drops = position.heap.map(pebble => Move.drop(pebble, at))
+  drops = position.heap.sizes.map(pebble => Move.drop(pebble, at))
   (drops + [Move.drink(at)]).filter(move => position.allows(move))
 }
 
@@ -101,7 +101,7 @@ pub fn is_small(position: Position) -> Bool {
   claim terminates
 
   count = position.pitchers.size
-  length = position.heap.size + count
+  length = position.heap.sizes.size + count
   spec base = 3.power(count) * (length * length)
   proof power_grows_with_exponent(3, 0, count)
   proof power_grows_with_exponent(3, count, max_pitchers)
@@ -114,21 +114,26 @@ pub fn is_small(position: Position) -> Bool {
 
   // This multiplies by the number of ways to share the pebbles among the pitchers and the heap.
   var seen = Map<Int, Int>()
-  for index, pebble in position.heap {
-    invariant effort == base * shares(position.heap[..index], count, max_measure)
+  for index, pebble in position.heap.sizes {
+    invariant effort == base * shares(position.heap.sizes[..index], count, max_measure)
     invariant every size: Measure {
-      (seen.get(size) else 0) == position.heap[..index].count_of(size)
+      (seen.get(size) else 0) == position.heap.sizes[..index].count_of(size)
     }
 
     prove effort <= effort_of(position) by {
-      fewer_pebbles_have_fewer_shares(position.heap[..index], position.heap, count, max_measure)
+      fewer_pebbles_have_fewer_shares(
+        position.heap.sizes[..index],
+        position.heap.sizes,
+        count,
+        max_measure,
+      )
     }
 
     if effort > max_effort { return false }
     edit copies = seen.get_or_insert(pebble, 0)
     copies += 1
     prove 1 <= copies <= length
-    proof division_is_exact(base, position.heap, index, count, effort, copies)
+    proof division_is_exact(base, position.heap.sizes, index, count, effort, copies)
     effort = effort * (copies + count) / copies
   }
 
@@ -143,7 +148,10 @@ pub proof fn small_stays_small(position: Position, move: Move) {
   next = position.after(move)
 
   // A move adds no pebble of any size to the heap.
-  prove every size in 1..=max_measure { next.heap.count_of(size) <= position.heap.count_of(size) }
+  prove every size in 1..=max_measure {
+    next.heap.sizes.count_of(size) <= position.heap.sizes.count_of(size)
+  }
+
   fewer_pebbles_take_less_effort(next, position)
 }
 

@@ -1,9 +1,10 @@
 import ./model
+import ./pebbles { Pebbles }
 import ./pitcher { Pitcher }
 import ./samples { Sample, two_pitchers }
 
 test "with one small pebble left, Long drops it where only Long can drink" {
-  position = Position { ..two_pitchers(), heap: [2] }
+  position = Position { ..two_pitchers(), heap: Pebbles.of([2]) }
   var solver = Solver.new()
   expect solver.best_move(position) == :drop(2, 1)
   expect solver.solve(:long, position) == 2 and solver.solve(:strong, position) == -2
@@ -12,7 +13,7 @@ test "with one small pebble left, Long drops it where only Long can drink" {
 test "it agrees with the plain model all through a game" (sample: Sample, picks: [u8; 12]) {
   var solver = Solver.new(), position = sample.position()
   for pick in picks {
-    expect solver.solve(:long, position) == model.long_gain(position)
+    expect solver.solve(:long, position) == model.long_gain(model.layout_of(position))
     if position.is_over() { return }
 
     moves = position.moves()
@@ -28,16 +29,23 @@ test "two crows that play the best moves end with the solved lead" (sample: Samp
     position = position.after(move)
   }
 
-  expect lead == model.long_gain(sample.position())
+  expect lead == model.long_gain(sample.layout())
 }
 
 test "a position is large if it has many pebbles or many pitchers" {
   expect is_small(two_pitchers())
-  expect not is_small(Position { ..two_pitchers(), heap: List.filled_by(12, i => i + 1) })
-  expect not is_small(Position { ..two_pitchers(), heap: List.filled(each(90, 100_000), 1) })
+  expect not is_small(Position {
+    ..two_pitchers(),
+    heap: Pebbles.of(List.filled_by(12, i => i + 1)),
+  })
+
+  expect not is_small(Position {
+    ..two_pitchers(),
+    heap: Pebbles.of(List.filled(each(90, 100_000), 1)),
+  })
 
   row = List.filled(each(12, 26), Pitcher { width: 1, height: 1, water: 1 })
-  expect not is_small(Position { ..two_pitchers(), pitchers: row, heap: [] })
+  expect not is_small(Position { ..two_pitchers(), pitchers: row, heap: Pebbles.of([]) })
 }
 
 test "the sizes in README.md's table are the largest that are small, if no two pebbles are alike" {
@@ -45,19 +53,21 @@ test "the sizes in README.md's table are the largest that are small, if no two p
   most = [15, 9, 7, 5, 4, 3, 2, 1, 1, 0, 0][count - 1]
   pitchers = List.filled(count, Pitcher { width: 1, height: 1, water: 1 })
   for pebbles in [most, most + 1] {
-    position = Position { ..two_pitchers(), pitchers, heap: List.filled_by(pebbles, i => i + 1) }
+    position = Position {
+      ..two_pitchers(),
+      pitchers,
+      heap: Pebbles.of(List.filled_by(pebbles, i => i + 1)),
+    }
+
     expect is_small(position) == (pebbles == most)
   }
 }
 
 test "taking a pebble from a small position leaves a small one" (sizes: [u8; 14], count: u8) {
-  var position = Position {
-    ..two_pitchers(),
-    heap: sizes.map(size => 1 + Int(size) % (1 + Int(count) % 9)),
-  }
-
+  var heap: List<Measure> = sizes.map(size => 1 + Int(size) % (1 + Int(count) % 9))
   var was_small = false
-  while position.heap.pop() is not none {
+  while heap.pop() is not none {
+    position = Position { ..two_pitchers(), heap: Pebbles.of(heap) }
     expect is_small(position) or not was_small
     was_small = is_small(position)
   }

@@ -6,7 +6,7 @@ import ./game { HeadStart }
 import ./model
 import ./phrases { move_name, outcome }
 import ./position { Crow }
-import ./samples { Sample, porch_commands, setup_from, setup_of }
+import ./samples { Sample, porch_commands }
 import ./setups
 import ./story { Story }
 
@@ -28,7 +28,7 @@ fn expect_stop(story: Story, side: Side, take session: Conversation) {
     "{board.cut_text("Sips:").0}{story.sips_line()}\nGame over: {outcome(story.lead(:long))}."
   caveat = if story.has_mistake() { "{assumption}\n" } else { "" }
   expect reply == "Stopped {when}.\n{result}\n{caveat}{review}"
-  for step in model.steps(story.position()) {
+  for step in model.steps(story.layout()) {
     expect session.reply_to(move_name(step.move)) == phrases.game_is_over
   }
 
@@ -45,10 +45,10 @@ test "a stop on any turn gives the plain model's result, unless it breaks a pred
   if sample.position().is_over() { return }
 
   head_start = HeadStart { crow, sips: Int(sips) % 3 }
-  setup = setup_of(setups.describe(setup_from(sample.position(), head_start)))
+  setup = sample.setup(head_start)
   var session = after_typing(setups.describe(setup), side, []), story = Story { setup, steps: [] }
   for pick in picks {
-    steps = model.steps(story.position())
+    steps = model.steps(story.layout())
     if steps.is_empty() {
       expect session.reply_to("stop") == phrases.game_is_over
       return

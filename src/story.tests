@@ -1,11 +1,11 @@
 // A game as the plain model sees it, from which tests work out what the program should print.
 import ./game { HeadStart, Setup }
-import ./model { Step }
-import ./position { Crow, Position }
+import ./model { Layout, Step }
+import ./position { Crow }
 
 pub data Story { setup: Setup, steps: List<Step> }
 
-pub fn Story.position(self) -> Position { @steps.last()?.next else model.laid_out(@setup) }
+pub fn Story.layout(self) -> Layout { @steps.last()?.next else model.laid_out(@setup) }
 
 pub fn Story.with_steps(self, more: [Step]) -> Story { Story { ..self, steps: @steps + more } }
 
@@ -23,7 +23,7 @@ pub fn Story.lead(self, crow: Crow) -> Int {
 
 // The lead that a crow ends with, under best play from here.
 pub fn Story.final_lead(self, crow: Crow) -> Int {
-  gain = model.long_gain(@position())
+  gain = model.long_gain(@layout())
   @lead(crow) + if crow == :long { gain } else { -gain }
 }
 
@@ -40,7 +40,7 @@ pub fn Story.has_mistake(self) -> Bool {
 }
 
 pub fn Story.best_step(self) -> Step {
-  model.best_step(@position()) else panic("the game isn't over")
+  model.best_step(@layout()) else panic("the game isn't over")
 }
 
 pub fn Story.sips_line(self) -> Text {

@@ -5,7 +5,7 @@ import ./game { HeadStart }
 import ./model { Step }
 import ./phrases { move_name, outcome }
 import ./position { Crow }
-import ./samples { Sample, porch_commands, setup_from, setup_of }
+import ./samples { Sample, porch_commands }
 import ./setups
 import ./story { Story }
 
@@ -82,11 +82,11 @@ test "every way of asking why gives the plain model's answer" (
   if sample.position().is_over() { return }
 
   head_start = HeadStart { crow, sips: Int(sips) % 3 }
-  setup = setup_of(setups.describe(setup_from(sample.position(), head_start)))
+  setup = sample.setup(head_start)
   var session = after_typing(setups.describe(setup), :both, []), story = Story { setup, steps: [] }
   var answers = List<(Text, Text)>(), review = List<Text>(), worst = (0, 0)
   for index, pick in picks {
-    steps = model.steps(story.position())
+    steps = model.steps(story.layout())
     if steps.is_empty() { break }
 
     number = index + 1

@@ -4,8 +4,8 @@ part of solver
 // The estimate that `is_small` works out, with no limit on its size.
 spec fn effort_of(position: Position) -> Int {
   count = position.pitchers.size
-  length = position.heap.size + count
-  3.power(count) * (length * length) * shares(position.heap, count, max_measure)
+  length = position.heap.sizes.size + count
+  3.power(count) * (length * length) * shares(position.heap.sizes, count, max_measure)
 }
 
 // The ways to share the pebbles of sizes up to `largest` among `count` pitchers and the heap.
@@ -96,19 +96,23 @@ proof fn fewer_pebbles_have_fewer_shares(fewer: [Int], more: [Int], count: Size,
 }
 
 proof fn fewer_pebbles_take_less_effort(fewer: Position, more: Position) {
-  require fewer.pitchers.size == more.pitchers.size and fewer.heap.size <= more.heap.size
-  require every size in 1..=max_measure { fewer.heap.count_of(size) <= more.heap.count_of(size) }
+  require fewer.pitchers.size == more.pitchers.size
+    and fewer.heap.sizes.size <= more.heap.sizes.size
+  require every size in 1..=max_measure {
+    fewer.heap.sizes.count_of(size) <= more.heap.sizes.count_of(size)
+  }
+
   claim effort_of(fewer) <= effort_of(more)
 
   count = more.pitchers.size
-  short = fewer.heap.size + count
-  long = more.heap.size + count
-  fewer_pebbles_have_fewer_shares(fewer.heap, more.heap, count, max_measure)
+  short = fewer.heap.sizes.size + count
+  long = more.heap.sizes.size + count
+  fewer_pebbles_have_fewer_shares(fewer.heap.sizes, more.heap.sizes, count, max_measure)
   product_grows(3.power(count), short * short, 3.power(count), long * long)
   product_grows(
     3.power(count) * (short * short),
-    shares(fewer.heap, count, max_measure),
+    shares(fewer.heap.sizes, count, max_measure),
     3.power(count) * (long * long),
-    shares(more.heap, count, max_measure),
+    shares(more.heap.sizes, count, max_measure),
   )
 }
