@@ -15,8 +15,8 @@ pub fn letter(at: Size) -> Text { letters[at..at + 1] }
 pub fn sips(count: Int) -> Text { count.with_noun("sip", "sips") }
 
 pub fn draw(game: Game) -> List<Text> {
-  position = game.shown_position()
-  [""] + picture(position) + facts(position) + ["", heap_line(position), score_line(game)]
+  position = game.position
+  [""] + picture(position) + facts(position) + ["", heap_line(game), score_line(game)]
 }
 
 // The rims are level, so that each beak reaches the same row in every pitcher.
@@ -85,14 +85,12 @@ fn prospect(pitcher: Pitcher, beak: Measure) -> Text {
   "needs {pitcher.shortfall(beak) + 1}"
 }
 
-fn heap_line(position: Position) -> Text {
-  if position.heap.sizes.is_empty() { return "Heap: empty" }
-
-  (long, strong) = (position.rules.long.lift, position.rules.strong.lift)
+fn heap_line(game: Game) -> Text {
+  (heap, lift) = (game.position.heap, game.setup.rules.long.lift)
   groups = [
-    (position.heap.filter(pebble => pebble <= long), ""),
-    (position.heap.filter(pebble => long < pebble <= strong), " (Strong only)"),
-    (position.heap.filter(pebble => pebble > strong), " (too heavy for both)"),
+    (heap.filter(pebble => pebble <= lift), ""),
+    (heap.filter(pebble => pebble > lift), " (Strong only)"),
+    (game.setup.too_heavy(), " (too heavy for both)"),
   ]
 
   var parts = List<Text>()
@@ -102,7 +100,7 @@ fn heap_line(position: Position) -> Text {
     }
   }
 
-  "Heap: {parts.join(" and ")}"
+  if parts.is_empty() { "Heap: empty" } else { "Heap: {parts.join(" and ")}" }
 }
 
 pub fn score_line(game: Game) -> Text {

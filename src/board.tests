@@ -38,3 +38,8 @@ test "a head start is shown beside the crow that has it" {
   expect score_line(Game.new(setup_of("head-start=long:2")))
     == "Sips: Long 0 plus a head start of 2, Strong 0"
 }
+
+test "the heap is empty only if no pebble is left, whoever can lift it" {
+  expect heap_line(Game.new(setup_of("pitchers=1x2:2 heap="))) == "Heap: empty"
+  expect heap_line(Game.new(setup_of("pitchers=1x2:2 heap=9"))) == "Heap: 9 (too heavy for both)"
+}

@@ -1,7 +1,7 @@
 // A game in progress: where it began, the moves so far and the score.
 import ./pebbles { Pebbles }
 import ./pitcher { Measure, Volume, max_measure }
-import ./position { Crow, Move, Pitchers, Position, Rules, all_stone, max_pitchers }
+import ./position { Crow, Move, Pitchers, Position, Refusal, Rules, all_stone, max_pitchers }
 
 pub const max_water = max_pitchers * max_measure * max_measure
 
@@ -39,6 +39,15 @@ pub fn Setup.start(self) -> Position {
   var position = Position { rules: @rules, pitchers: @pitchers, heap, turn: @first }
   position.give_turn(@first)
   position
+}
+
+// Returns the pebbles that nobody can lift. They're in no position, but a player still sees them.
+pub fn Setup.too_heavy(self) -> Pebbles {
+  claim never panics
+  claim terminates
+  claim is_permutation(@start().heap.sizes + result.sizes, @heap.sizes)
+
+  @heap.filter(pebble => not @rules.is_liftable(pebble))
 }
 
 // Pebbles that nobody can lift don't change the position that's solved, played and judged.
@@ -82,10 +91,12 @@ pub type Game {
   // Water drunk plus water remaining always equals the starting amount.
   claim @long_drunk + @strong_drunk + @position.water() == @setup.start().water()
 
+  // The rules never change, so the pebbles that were left out as too heavy stay too heavy.
   claim @position.rules == @setup.rules
 
-  // No pebble appears or goes missing.
-  claim all_stone(@position) == all_stone(@setup.start())
+  // No pebble appears or goes missing, whether or not it can be lifted.
+  claim all_stone(@position) + @setup.too_heavy().sizes.sum()
+    == @setup.heap.sizes.sum() + @setup.pitchers.sum(pitcher => pitcher.stones)
 
   // The recorded moves lead from the setup to the position in play, one after another.
   claim @position == @position_after(@turns.size)
@@ -138,17 +149,6 @@ pub fn Game.new(take setup: Setup) -> Game {
   Game { setup, position: setup.start(), turns: [], long_drunk: 0, strong_drunk: 0 }
 }
 
-// Returns the position as a player sees it, with the pebbles that nobody can lift in its heap.
-pub fn Game.shown_position(self) -> Position {
-  claim result == Position { ..@position, heap: result.heap }
-
-  // Those pebbles give nobody a move.
-  claim every move: Move { result.allows(move) == @position.allows(move) }
-
-  too_heavy = @setup.heap.filter(pebble => not @setup.rules.is_liftable(pebble))
-  Position { ..@position, heap: Pebbles.of(too_heavy.sizes + @position.heap.sizes) }
-}
-
 pub fn Game.drunk(self, crow: Crow) -> Size {
   claim result == drunk_in(@turns, crow)
 
@@ -175,6 +175,21 @@ pub fn Game.lead(self, crow: Crow) -> Int {
 pub fn Game.is_over(self) -> Bool { @is_stopped or @position.is_over() }
 
 pub fn Game.allows(self, move: Move) -> Bool { not @is_stopped and @position.allows(move) }
+
+// Returns why the crow to move can't make a move, or none if it can.
+pub fn Game.refusal(self, move: Move) -> Refusal? {
+  require not @is_over()
+  claim (result is none) == @allows(move)
+
+  reason = try @position.refusal(@position.turn, move)
+
+  // The position doesn't know of the pebbles that nobody can lift.
+  if reason == :not_in_heap and move is :drop(pebble, _) and @setup.too_heavy().has(pebble) {
+    return :too_heavy
+  }
+
+  reason
+}
 
 pub fn Game.play(edit self, move: Move) {
   require @allows(move)

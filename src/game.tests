@@ -42,3 +42,12 @@ test "a stopped game is over as it stands, and a replay of it isn't" {
   expect game.lead(:strong) == 1
   expect game.replayed(2) == before
 }
+
+test "a pebble that nobody can lift is refused as too heavy, and one that's gone as missing" {
+  var game = Game.new(setup_of("{words},9"))
+  game.play(:drop(1, 0))
+  expect game.refusal(:drop(9, 0)) == :too_heavy
+  expect game.refusal(:drop(9, 2)) == :no_such_pitcher
+  expect game.refusal(:drop(each(1, 8), 0)) == :not_in_heap
+  expect game.refusal(:drop(2, 1)) is none
+}

@@ -72,8 +72,7 @@ pub fn objection(game: Game, move: Move) -> Text? {
 
   if game.is_over() { return game_is_over }
 
-  position = game.shown_position()
-  refusal(position, move, try position.refusal(position.turn, move))
+  refusal(game.position, move, try game.refusal(move))
 }
 
 fn refusal(position: Position, move: Move, reason: Refusal) -> Text {
