@@ -1,4 +1,4 @@
-import ./samples { setup_of }
+import ./samples { position_of, setup_of }
 
 test "the board shows stones under water, and what each beak reaches" {
   var game = Game.new(setup_of("pitchers=1x6:3,2x5:4,1x2:0 heap=1,2,4,9 head-start=strong:1"))
@@ -30,8 +30,8 @@ test "a pitcher that's too large to draw is only in the table" {
 }
 
 test "the largest picture is 20 rows deep and 72 columns wide" {
-  expect not picture(setup_of("pitchers=34x20:5").start()).is_empty()
-  expect picture(setup_of(each("pitchers=35x20:5", "pitchers=34x21:5")).start()).is_empty()
+  expect not picture(position_of("pitchers=34x20:5")).is_empty()
+  expect picture(position_of(each("pitchers=35x20:5", "pitchers=34x21:5"))).is_empty()
 }
 
 test "a head start is shown beside the crow that has it" {

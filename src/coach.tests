@@ -1,13 +1,12 @@
 import ./model
-import ./samples { Sample, setup_of }
+import ./samples { Sample, position_of }
 
 test "it names the sips that a move gave away, and a better move" {
   var solver = Solver.new()
-  before = setup_of("pitchers=1x6:3,2x5:4 heap=2").start()
+  before = position_of("pitchers=1x6:3,2x5:4 heap=2")
   expect judge(Turn { before, move: :drop(2, 0) }, edit solver) == :gave_away(2, :drop(2, 1))
   expect judge(Turn { before, move: :drop(2, 1) }, edit solver) == :best
-  expect judge(Turn { before: setup_of("market").start(), move: :drop(1, 0) }, edit solver)
-    == :too_large
+  expect judge(Turn { before: position_of("market"), move: :drop(1, 0) }, edit solver) == :too_large
 }
 
 test "the blame adds up to the gap between best play and the result" (

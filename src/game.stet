@@ -24,8 +24,7 @@ pub data Setup {
   head_start: HeadStart = HeadStart {},
 }
 
-// Returns the position that play begins from. Pebbles that nobody can lift are left out, so the
-// solver and the guesses never see them.
+// Returns the position that play begins from.
 pub fn Setup.start(self) -> Position {
   claim never panics
   claim terminates
@@ -35,10 +34,7 @@ pub fn Setup.start(self) -> Position {
   // The crow that's named first begins, unless it has no move.
   claim (result.turn == @first) == result.can_move(@first)
 
-  heap = @heap.filter(pebble => @rules.is_liftable(pebble))
-  var position = Position { rules: @rules, pitchers: @pitchers, heap, turn: @first }
-  position.give_turn(@first)
-  position
+  Position.new(@rules, @pitchers, @heap, @first)
 }
 
 // Returns the pebbles that nobody can lift. They're in no position, but a player still sees them.

@@ -1,9 +1,7 @@
-import ./samples { Sample, setup_of }
-
-const words = "pitchers=1x6:3,2x5:4 heap=1,2,2,4"
+import ./samples { Sample, setup_of, two_pitchers }
 
 test "the lead counts both crows' sips and the head start" {
-  var game = Game.new(setup_of("{words} head-start=strong:3"))
+  var game = Game.new(setup_of("{two_pitchers} head-start=strong:3"))
   game.play(:drop(2, 0))
   game.play(:drink(0))
   game.play(:drop(2, 1))
@@ -30,7 +28,7 @@ test "a replay gives each earlier state of the game" (
 }
 
 test "a stopped game is over as it stands, and a replay of it isn't" {
-  var game = Game.new(setup_of(words))
+  var game = Game.new(setup_of(two_pitchers))
   game.play(:drop(2, 0))
   game.play(:drink(0))
   before = copy game
@@ -44,7 +42,7 @@ test "a stopped game is over as it stands, and a replay of it isn't" {
 }
 
 test "a pebble that nobody can lift is refused as too heavy, and one that's gone as missing" {
-  var game = Game.new(setup_of("{words},9"))
+  var game = Game.new(setup_of("{two_pitchers} heap=1,2,9"))
   game.play(:drop(1, 0))
   expect game.refusal(:drop(9, 0)) == :too_heavy
   expect game.refusal(:drop(9, 2)) == :no_such_pitcher

@@ -1,4 +1,4 @@
-import ./samples { setup_of }
+import ./samples { position_of }
 
 test promise {
   Prediction { crow: :long, lead: 3 }    => "I'll win by at least 3"
@@ -14,14 +14,14 @@ test "either crow can be given the first move" {
 }
 
 test "a refusal speaks of the crow to move, and of the pitcher that it named" {
-  position = setup_of("pitchers=1x9:1,1x4:1 heap=1,4,6 first=strong").start()
+  position = position_of("pitchers=1x9:1,1x4:1 heap=1,4,6 first=strong")
   expect refusal(position, :drop(6, 0), :too_heavy) == "Strong can't lift more than 5."
   expect refusal(position, :drop(4, 1), :would_spill) == "That would spill b, which has room for 3."
   expect refusal(position, :drink(1), :out_of_reach) == "Strong can't reach any water in b."
 }
 
 test "nobody is told to go again after the last move" {
-  before = setup_of("pitchers=1x2:2 heap=").start()
+  before = position_of("pitchers=1x2:2 heap=")
   expect narration(Turn { before, move: :drink(0) }, before.after(:drink(0)))
     == "Long drinks 2 sips from a."
 }

@@ -50,7 +50,21 @@ pub type Refusal = no_such_pitcher | not_in_heap | too_heavy | would_spill | out
 pub type Pitchers = List<Pitcher> where it.size <= max_pitchers
 
 // All that decides how a game can go on. It has no scores, since they don't change what's best.
-pub data Position { rules: Rules, pitchers: Pitchers, heap: Pebbles, turn: Crow }
+pub type Position {
+  pub readonly rules: Rules,
+  pub readonly pitchers: Pitchers,
+  pub readonly heap: Pebbles,
+  pub readonly turn: Crow,
+}
+  // Pebbles that nobody can lift are left out, so the solver and the guesses never see them.
+  claim every pebble in @heap.sizes { @rules.is_liftable(pebble) }
+
+pub fn Position.new(rules: Rules, pitchers: Pitchers, pebbles: Pebbles, first: Crow) -> Position {
+  heap = pebbles.filter(pebble => rules.is_liftable(pebble))
+  var position = Position { rules, pitchers, heap, turn: first }
+  position.give_turn(first)
+  position
+}
 
 pub fn Position.water(self) -> Int { @pitchers.sum(pitcher => pitcher.water) }
 
@@ -132,7 +146,7 @@ pub fn Position.is_over(self) -> Bool {
 }
 
 // Gives the turn to a crow, or to its rival if it has no move.
-pub fn Position.give_turn(edit self, crow: Crow) {
+fn Position.give_turn(edit self, crow: Crow) {
   claim self == Position { ..old self, turn: @turn }
   claim (@turn == crow) == @can_move(crow)
 

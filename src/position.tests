@@ -1,7 +1,7 @@
-import ./samples { Sample, two_pitchers }
+import ./samples { Sample, position_of, two_pitchers }
 
 test "each kind of bad move is refused with its reason" {
-  start = two_pitchers()
+  start = position_of(two_pitchers)
   expect start.refusal(:long, :drink(2)) == :no_such_pitcher
   expect start.refusal(:long, :drop(1, 2)) == :no_such_pitcher
   expect start.refusal(:long, :drop(3, 0)) == :not_in_heap
@@ -11,25 +11,23 @@ test "each kind of bad move is refused with its reason" {
 }
 
 test "equal pebbles make one move" {
-  expect two_pitchers().moves() == [:drop(2, 0), :drop(2, 1), :drop(1, 0), :drop(1, 1)]
+  expect position_of(two_pitchers).moves() == [:drop(2, 0), :drop(2, 1), :drop(1, 0), :drop(1, 1)]
 }
 
 test "the same drop is safe for Long and not for Strong" {
-  expect not two_pitchers().after(:drop(2, 1)).allows(:drink(1))
-  expect Position { ..two_pitchers(), turn: :strong }.after(:drop(2, 1)).sips(:drink(1)) == 2
+  expect not position_of(two_pitchers).after(:drop(2, 1)).allows(:drink(1))
+  expect position_of("{two_pitchers} first=strong").after(:drop(2, 1)).sips(:drink(1)) == 2
 }
 
 test "a heavy stone earns another turn, unless splashes are off" {
-  var start = Position { ..two_pitchers(), turn: :strong }
+  start = position_of("{two_pitchers} first=strong")
   expect start.after(:drop(4, 1)).turn == :strong
   expect start.after(:drop(2, 1)).turn == :long
-
-  start.rules.has_splash = false
-  expect start.after(:drop(4, 1)).turn == :long
+  expect position_of("{two_pitchers} first=strong splash=no").after(:drop(4, 1)).turn == :long
 }
 
 test "a crow with no move is skipped, and the game ends when both have none" {
-  dropped = Position { ..two_pitchers(), heap: Pebbles.of([2]) }.after(:drop(2, 1))
+  dropped = position_of("{two_pitchers} heap=2").after(:drop(2, 1))
   expect dropped.turn == :long and not dropped.is_over()
   expect dropped.after(:drink(1)).is_over()
 }

@@ -7,25 +7,13 @@ import ./pitcher { Pitcher }
 import ./position { Body, Crow, Position, Rules }
 import ./setups
 
-const usual_rules = Rules { long: Body { beak: 3, lift: 3 }, strong: Body { beak: 2, lift: 5 } }
-
 // Six pitchers are small with three pebbles, so this is too large to solve until two of its five
 // have been dropped. Unlike the market, it reaches that point at once, and is quick on both sides
 // of it.
 pub const shrinking = "pitchers=1x6:3,1x6:3,2x5:4,2x6:3,2x4:1,3x4:2 heap=1,2,3,4,5"
 
 // In both pitchers the water is just below Long's beak.
-pub fn two_pitchers() -> Position {
-  Position {
-    rules: usual_rules,
-    pitchers: [
-      Pitcher { width: 1, height: 6, water: 3 },
-      Pitcher { width: 2, height: 5, water: 4 },
-    ],
-    heap: Pebbles.of([4, 2, 2, 1]),
-    turn: :long,
-  }
-}
+pub const two_pitchers = "pitchers=1x6:3,2x5:4 heap=1,2,2,4"
 
 // Any bytes describe a setup that's small enough to try every line of play in.
 pub data Sample {
@@ -65,6 +53,8 @@ pub fn setup_of(words: Str) -> Setup {
   var rng = random.new(1)
   setups.parse(words, edit rng)
 }
+
+pub fn position_of(words: Str) -> Position { setup_of(words).start() }
 
 // Lines that a player might type in the porch, for the tests that draw a session from them.
 pub const porch_commands: List<Text> = [

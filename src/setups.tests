@@ -1,4 +1,4 @@
-import ./samples { Sample, setup_of }
+import ./samples { Sample, position_of, setup_of }
 import ./solver { Solver }
 
 test "words change the named setup, or else the garden" {
@@ -23,7 +23,7 @@ test "words change the named setup, or else the garden" {
 
 test "a crow that has no first move doesn't begin, but is still the one that's named" {
   expect setup_of("first=long heap=5").first == :long
-  expect setup_of("first=long heap=5").start().turn == :strong
+  expect position_of("first=long heap=5").turn == :strong
 }
 
 test "a bad setup is refused with its reason" {
@@ -73,14 +73,14 @@ test "a random setup can be played and solved" (seed: u64) {
 
 test "the named setups are as their summaries say" {
   var solver = Solver.new()
-  expect solver.solve(:long, setup_of("porch").start()) == 1
-  expect solver.solve(:strong, setup_of("orchard").start()) == 1
+  expect solver.solve(:long, position_of("porch")) == 1
+  expect solver.solve(:strong, position_of("orchard")) == 1
 
-  garden = setup_of("garden").start()
+  garden = position_of("garden")
   expect garden.moves().filter(move => solver.solve(:long, garden.after(move)) > 0).size == 1
 }
 
 test "only the market is too large to solve" {
   named = each(Named.all)
-  expect solver.is_small(setup_of(named.name).start()) == (named != :market)
+  expect solver.is_small(position_of(named.name)) == (named != :market)
 }
