@@ -1,7 +1,7 @@
 // Judges moves, for a player who wants to improve.
-import ./contest { final_lead }
 import ./game { Game, Turn }
-import ./position { Crow, Move }
+import ./outlook { final_lead, forecast }
+import ./position { Move }
 import ./solver {
   Solver, is_small, is_within_effort, move_worth, no_move_beats_worth, small_stays_small, worth,
 }
@@ -40,13 +40,6 @@ pub fn judge(turn: Turn, edit solver: Solver) -> Verdict {
 
   // allow(slow-guard): it's one check that the game isn't over, beside a whole search.
   if sips == 0 { :best } else { :gave_away(sips, solver.best_move(before)) }
-}
-
-// Returns the lead that a crow ends with, if all that's played from here is best.
-pub fn forecast(game: Game, crow: Crow, edit solver: Solver) -> Int {
-  claim result == final_lead(game, crow)
-
-  game.lead(crow) + solver.solve(crow, game.position)
 }
 
 // A best move, and Long's lead at the end of the game if all that's played from here is best.
@@ -148,7 +141,8 @@ pub fn review(game: Game, edit solver: Solver) -> Review {
   Review { unjudged, mistakes }
 }
 
-// What a move is blamed for is just what it does to the result of the game.
+// What a move is blamed for is just what it does to the result of the game. Nothing calls this.
+// It's here for its claim, and isn't a lemma only because a lemma can't play a move.
 pub fn cost_is_lost_from_result(game: Game, move: Move) -> ProofOnly<Bool> {
   require game.allows(move)
   claim result

@@ -1,8 +1,9 @@
 // A game in which the computer may play one crow, and the score that it has promised.
 import ./game { Game, Turn }
 import ./guess
+import ./outlook { final_lead, forecast }
 import ./position { Crow, Move }
-import ./solver { Solver, is_small, is_within_effort, no_move_beats_worth, worth_to }
+import ./solver { Solver, is_small, is_within_effort, no_move_beats_worth, small_stays_small }
 
 // The least lead that the computer's crow will end with. A negative one is a loss by at most that.
 pub data Prediction { crow: Crow, lead: Int }
@@ -24,8 +25,8 @@ pub type Contest {
     }
   }
 
-  // The computer predicts as soon as the game is small enough.
-  claim if @computer is not none and is_within_effort(@game.position) { @prediction is not none }
+  // The computer predicts as soon as the game is small enough, and no sooner.
+  claim (@prediction is not none) == (@computer is not none and is_within_effort(@game.position))
 
   // A move changes neither the setup nor the sides.
   claim every method {
@@ -36,11 +37,6 @@ pub type Contest {
   claim if @prediction is some(predicted) {
     @computer == predicted.crow and predicted.lead == final_lead(@game, predicted.crow)
   }
-
-// The lead that a crow ends with, if both play their best from here on.
-pub spec fn final_lead(game: Game, crow: Crow) -> Int {
-  game.lead(crow) + worth_to(crow, game.position)
-}
 
 // Whether the computer would get less than it predicted, if the sips were counted now.
 pub spec fn is_short_of_prediction(contest: Contest) -> Bool {
@@ -61,18 +57,15 @@ pub spec fn stands_as(earlier: Contest, later: Contest) -> Bool {
 pub fn Contest.new(take game: Game, computer: Crow?, edit solver: Solver) -> Contest {
   require not game.is_stopped
   claim result.game == old game and result.computer == computer
-  claim if computer is not none and is_within_effort(result.game.position) {
-    result.prediction is not none
-  }
 
-  prediction = predict(game, computer, false, edit solver)
+  prediction = predict(game, computer, edit solver)
   Contest { game, computer, prediction }
 }
 
-fn predict(game: Game, computer: Crow?, was_solved: Bool, edit solver: Solver) -> Prediction? {
+fn predict(game: Game, computer: Crow?, edit solver: Solver) -> Prediction? {
   crow = try computer
-  if not was_solved and not is_small(game.position) { return none }
-  Prediction { crow, lead: game.lead(crow) + solver.solve(crow, game.position) }
+  if not is_small(game.position) { return none }
+  Prediction { crow, lead: forecast(game, crow, edit solver) }
 }
 
 pub fn Contest.is_computers_turn(self) -> Bool {
@@ -86,9 +79,13 @@ pub fn Contest.play_for_player(edit self, move: Move, edit solver: Solver, annou
   claim @game.turns == old @game.turns + [Turn { before: old @game.position, move }.played()]
 
   proof no_move_beats_worth(@game.position)
+  if @prediction is not none {
+    proof small_stays_small(@game.position, move)
+  }
+
   @game.play(move)
   announce(@game)
-  @prediction = predict(@game, @computer, @prediction is not none, edit solver)
+  @prediction = predict(@game, @computer, edit solver)
 }
 
 pub fn Contest.play_for_computer(edit self, edit solver: Solver, announce: fn(Game)) {
@@ -105,10 +102,14 @@ pub fn Contest.play_for_computer(edit self, edit solver: Solver, announce: fn(Ga
     solver.best_move(@game.position)
   }
 
+  if @prediction is not none {
+    proof small_stays_small(@game.position, move)
+  }
+
   // allow(slow-guard): it's one check of a move, after a whole search.
   @game.play(move)
   announce(@game)
-  @prediction = predict(@game, @computer, @prediction is not none, edit solver)
+  @prediction = predict(@game, @computer, edit solver)
 }
 
 // Ends the game where it stands, unless that would leave the computer short of its prediction.

@@ -1,9 +1,9 @@
 // Shows why a move is good or bad, by playing on from it.
 part proofs/differences
 
-import ./coach { Mistake, cost, forecast, judge }
-import ./contest { final_lead }
+import ./coach { Mistake, cost, judge }
 import ./game { Game, Played, Turn, drunk_in }
+import ./outlook { final_lead, forecast }
 import ./position { Crow, Move }
 import ./solver { Solver, is_within_effort }
 

@@ -1,6 +1,6 @@
 // Finds changes to a setup that make it a draw.
-import ./contest { final_lead }
 import ./game { Game, HeadStart, Setup, heavy_pebbles_change_nothing }
+import ./outlook { final_lead }
 import ./pitcher { Measure }
 import ./position { Body, Crow }
 import ./setups

@@ -4,9 +4,10 @@ import random
 import ./advice
 import ./board
 import ./command { Side }
-import ./contest { Contest, Prediction, final_lead, is_short_of_prediction, stands_as }
+import ./contest { Contest, Prediction, is_short_of_prediction, stands_as }
 import ./game { Game, Setup, Turn }
 import ./handicap { Survey }
+import ./outlook { final_lead }
 import ./phrases
 import ./position { Crow, Move, Position }
 import ./setups
