@@ -31,26 +31,25 @@ pub fn review_at_stop(game: Game, edit solver: Solver) -> List<Text> {
 fn tell_review(game: Game, found: Review) -> List<Text> {
   if game.turns.is_empty() { return ["There are no moves to review yet."] }
 
-  unjudged = found.unjudged
-  var mistakes = found.mistakes.map(mistake => {
+  var lines = List<Text>()
+  if found.unjudged > 0 {
+    lines.push("Up to move {found.unjudged}, the game was too large to judge.")
+  }
+
+  for mistake in found.mistakes {
     played = game.turns[mistake.index]
-    blame(played.crow, played.move, mistake, :played)
-  })
+    lines.push(blame(played.crow, played.move, mistake, :played))
+  }
 
   if found.worst() is some(worst) {
-    mistakes.push("Type why {worst.index + 1} to see the worst.")
+    lines.push("Type why {worst.index + 1} to see the worst.")
+  } else if found.unjudged == 0 {
+    lines.push("No move gave away a sip.")
+  } else if found.unjudged < game.turns.size {
+    lines.push("No later move gave away a sip.")
   }
 
-  if unjudged == 0 {
-    return if mistakes.is_empty() { ["No move gave away a sip."] } else { mistakes }
-  }
-
-  caveat: List<Text> = ["Up to move {unjudged}, the game was too large to judge."]
-  if mistakes.is_empty() and unjudged < game.turns.size {
-    mistakes.push("No later move gave away a sip.")
-  }
-
-  caveat + mistakes
+  lines
 }
 
 fn move_label(number: Int, crow: Crow, move: Move) -> Text {
