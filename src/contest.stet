@@ -2,11 +2,19 @@
 import ./game { Game, Turn }
 import ./guess
 import ./outlook { final_lead, forecast }
-import ./position { Crow, Move }
-import ./solver { Solver, is_small, is_within_effort, no_move_beats_worth, small_stays_small }
+import ./position { Crow, Move, Position }
+import ./solver {
+  Solver, is_small, is_within_effort, move_worth, no_move_beats_worth, small_stays_small, worth,
+}
 
 // The least lead that the computer's crow will end with. A negative one is a loss by at most that.
 pub data Prediction { crow: Crow, lead: Int }
+
+// What there is to tell of a move: the move itself, and then any change to the prediction.
+pub type News =
+  | moved(number: Int, turn: Turn, after: Position)
+  | first_prediction(Prediction)
+  | raised_prediction(Prediction)
 
 pub type Contest {
   pub readonly game: Game,
@@ -72,23 +80,14 @@ pub fn Contest.is_computers_turn(self) -> Bool {
   @computer == @game.position.turn and not @game.is_over()
 }
 
-// This and `play_for_computer` call `announce` as soon as the move is made, since the prediction
-// that follows may take long.
-pub fn Contest.play_for_player(edit self, move: Move, edit solver: Solver, announce: fn(Game)) {
+pub fn Contest.play_for_player(edit self, move: Move, edit solver: Solver, announce: fn(News)) {
   require @game.allows(move) and not @is_computers_turn()
   claim @game.turns == old @game.turns + [Turn { before: old @game.position, move }.played()]
 
-  proof no_move_beats_worth(@game.position)
-  if @prediction is not none {
-    proof small_stays_small(@game.position, move)
-  }
-
-  @game.play(move)
-  announce(@game)
-  @prediction = predict(@game, @computer, edit solver)
+  @play(move, edit solver, announce)
 }
 
-pub fn Contest.play_for_computer(edit self, edit solver: Solver, announce: fn(Game)) {
+pub fn Contest.play_for_computer(edit self, edit solver: Solver, announce: fn(News)) {
   require @is_computers_turn()
   claim @game.turns.size == old @game.turns.size + 1 and (old @game.turns).is_prefix_of(@game.turns)
   claim not @game.is_stopped
@@ -102,14 +101,33 @@ pub fn Contest.play_for_computer(edit self, edit solver: Solver, announce: fn(Ga
     solver.best_move(@game.position)
   }
 
-  if @prediction is not none {
-    proof small_stays_small(@game.position, move)
+  // allow(slow-guard): it's one check of a move, after a whole search.
+  @play(move, edit solver, announce)
+}
+
+fn Contest.play(edit self, move: Move, edit solver: Solver, announce: fn(News)) {
+  require @game.allows(move)
+
+  // Only a best move keeps the computer's promise.
+  proved require if @is_computers_turn() and @prediction is not none {
+    move_worth(@game.position, move) == worth(@game.position)
   }
 
-  // allow(slow-guard): it's one check of a move, after a whole search.
+  turn = Turn { before: copy @game.position, move }
+  proof no_move_beats_worth(turn.before)
+  prove if @prediction is not none { is_within_effort(turn.before.after(move)) } by {
+    small_stays_small(turn.before, move)
+  }
+
+  // The move is announced at once, since the prediction that follows may take long.
   @game.play(move)
-  announce(@game)
+  announce(:moved(@game.turns.size, turn, @game.position))
+
+  earlier = @prediction
   @prediction = predict(@game, @computer, edit solver)
+  if @prediction is some(latest) and earlier != latest and not @game.is_over() {
+    announce(if earlier is none { :first_prediction(latest) } else { :raised_prediction(latest) })
+  }
 }
 
 // Ends the game where it stands, unless that would leave the computer short of its prediction.

@@ -36,8 +36,13 @@ test "a player's mistake raises the prediction" {
   var contest = Contest.new(game, :strong, edit solver)
   expect contest.prediction?.lead == 3
 
-  contest.play_for_player(:drop(2, 0), edit solver, _ => {})
+  var told = List<News>()
+  contest.play_for_player(:drop(2, 0), edit solver, news => told.push(news))
   expect contest.prediction?.lead == 5
+  expect told == [
+    :moved(1, Turn { before: game.position, move: :drop(2, 0) }, contest.game.position),
+    :raised_prediction(Prediction { crow: :strong, lead: 5 }),
+  ]
 }
 
 test "a game stops only if the computer already has what it predicted" {

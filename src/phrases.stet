@@ -1,6 +1,6 @@
 // The sentences that tell a player what happened.
 import ./board { letter, sips }
-import ./contest { Contest, Prediction }
+import ./contest { Contest, News, Prediction }
 import ./game { Game, Setup, Turn }
 import ./handicap { Handicap, Survey }
 import ./position { Crow, Move, Position, Refusal }
@@ -64,6 +64,14 @@ pub fn narration(turn: Turn, after: Position) -> Text {
   if after.is_over() or after.turn != crow { return action }
   if turn.before.is_splash(turn.move) { return "{action} Splash! {crow.title} goes again." }
   "{action} {crow.rival().title} has no move, so {crow.title} goes again."
+}
+
+pub fn announcement(news: News) -> Text {
+  match news {
+    :moved(number, turn, after) => "{number}. {narration(turn, after)}"
+    :first_prediction(prediction) => "I've solved it from here: {promise(prediction)}."
+    :raised_prediction(prediction) => "That helps me: {promise(prediction)}."
+  }
 }
 
 // Says why a typed move can't be played, or returns none if it can.

@@ -4,12 +4,12 @@ import random
 import ./advice
 import ./board
 import ./command { Side }
-import ./contest { Contest, Prediction, is_short_of_prediction, stands_as }
-import ./game { Game, Setup, Turn }
+import ./contest { Contest, is_short_of_prediction, stands_as }
+import ./game { Game, Setup }
 import ./handicap { Survey }
 import ./outlook { final_lead }
 import ./phrases
-import ./position { Crow, Move, Position }
+import ./position { Crow, Move }
 import ./setups
 import ./solver { Solver, is_small, is_within_effort }
 
@@ -195,14 +195,10 @@ fn Session.play(edit self, move: Move, show: fn([Text])) {
     @contest == old @contest
   }
 
-  position = @contest.game.position
   if phrases.objection(@contest.game, move) is some(reason) { return show([reason]) }
 
-  earlier = @contest.prediction
-
   // allow(slow-guard): it is one more check of a typed move.
-  @contest.play_for_player(move, edit @solver, game => show([last_move_news(position, game)]))
-  show(@prediction_news(earlier))
+  @contest.play_for_player(move, edit @solver, news => show([phrases.announcement(news)]))
   @let_computer_play(show)
 }
 
@@ -265,9 +261,7 @@ fn Session.let_computer_play(edit self, show: fn([Text])) {
   while @contest.is_computers_turn() {
     invariant (old @contest).prediction is none or @contest.prediction == (old @contest).prediction
 
-    (before, earlier) = (@contest.game.position, @contest.prediction)
-    @contest.play_for_computer(edit @solver, game => show([last_move_news(before, game)]))
-    show(@prediction_news(earlier))
+    @contest.play_for_computer(edit @solver, news => show([phrases.announcement(news)]))
   }
 
   show(@view())
@@ -286,20 +280,6 @@ spec fn goes_on_from(earlier: Contest, later: Contest) -> Bool {
 spec fn keeps_result(earlier: Contest, later: Contest) -> Bool {
   not is_within_effort(earlier.game.position)
     or final_lead(later.game, :long) == final_lead(earlier.game, :long)
-}
-
-fn last_move_news(before: Position, game: Game) -> Text {
-  played = game.turns.last() else panic("a move has just been played")
-  "{game.turns.size}. {phrases.narration(Turn { before, move: played.move }, game.position)}"
-}
-
-// Tells of any change that the last move made to the prediction.
-fn Session.prediction_news(self, earlier: Prediction?) -> List<Text> {
-  prediction = @contest.prediction else return []
-  if earlier == prediction or @contest.game.position.is_over() { return [] }
-
-  cause = if earlier is none { "I've solved it from here" } else { "That helps me" }
-  ["{cause}: {phrases.promise(prediction)}."]
 }
 
 fn setup_list() -> List<Text> {
