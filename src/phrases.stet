@@ -1,9 +1,16 @@
-// The sentences that tell a player what happened.
+// The sentences that tell a player what happened. The coach's are in advice.stet.
 import ./board { letter, sips }
 import ./contest { Contest, News, Prediction }
 import ./game { Game, Setup, Turn }
 import ./handicap { Handicap, Survey }
 import ./position { Crow, Move, Position, Refusal }
+import ./setups
+
+pub const greeting = """
+  Crows at the Pitchers
+  Type 2b to drop a pebble of size 2 in pitcher b, and b to drink from it.
+  Type rules to learn the game, handicap to make it fair, or help for all the commands.
+  """
 
 pub const rules = """
   Two crows, Long and Strong, take turns. Whoever drinks more sips wins.
@@ -41,9 +48,34 @@ pub const help = """
   board, rules, help, quit
   """
 
+pub const not_understood = "I don't understand that. Type help for the commands."
+
+pub const nothing_to_undo = "You have no move to take back."
+
 pub const game_is_over = "The game is over. Type new for another."
 
 pub const no_fair_handicap = "This setup is too large to solve, so I can't tell what's fair."
+
+pub const handicap_taken_back = "The last handicap is taken back."
+
+pub fn setup_list() -> List<Text> {
+  var lines = setups.Named.all.map(named => "{named.name.pad_end(8)} {named.summary}")
+  lines.push("random   three pitchers and seven pebbles, dealt afresh")
+  lines.push("These words can follow a name. With no name, they change the garden.")
+  lines + setups.Key.all.map(key => "  {key.form}")
+}
+
+pub fn new_game(setup: Setup) -> Text { "New game: {setups.describe(setup)}" }
+
+pub fn introduction(computer: Crow, prediction: Prediction?) -> Text {
+  outlook = if prediction is some(predicted) {
+    "I've solved this setup, and {promise(predicted)}."
+  } else {
+    "This setup is too large to solve, so I'll be guessing for a while."
+  }
+
+  "You're {computer.rival().title} and I'm {computer.title}. {outlook}"
+}
 
 // Returns the move as a player would type it.
 pub fn move_name(move: Move) -> Text {
@@ -113,6 +145,12 @@ pub fn promise(prediction: Prediction) -> Text {
   }
 }
 
+pub fn going_back(number: Int) -> Text { "Back to move {number}." }
+
+pub fn fresh_promise(prediction: Prediction) -> Text { "From here, {promise(prediction)}." }
+
+pub fn no_move_to_retry(number: Int) -> Text { "There's no move {number} to retry." }
+
 pub fn stopped(move_count: Size) -> Text {
   if move_count == 0 { "Stopped before any move." } else { "Stopped after move {move_count}." }
 }
@@ -145,11 +183,19 @@ fn handicap_name(handicap: Handicap) -> Text {
 }
 
 // Tells all that a handicap changes in the setup that it was found for.
-pub fn handicap_changes(handicap: Handicap, setup: Setup) -> Text {
+fn handicap_changes(handicap: Handicap, setup: Setup) -> Text {
   name = handicap_name(handicap)
   replaced = setup.head_start
   if replaced.sips == 0 or (handicap is :head_start(given) and given.sips == 0) { return name }
   "{replaced.crow.title}'s head start of {replaced.sips} is dropped. {name}"
+}
+
+pub fn handicap_taken(handicap: Handicap, setup: Setup) -> Text {
+  "{handicap_changes(handicap, setup)} Best play is now a draw."
+}
+
+pub fn no_such_handicap(number: Int) -> Text {
+  "There's no handicap {number}. Type handicap for the list."
 }
 
 pub fn handicap_list(survey: Survey, in_play: Setup) -> List<Text> {

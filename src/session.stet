@@ -1,5 +1,5 @@
-// The conversation with the player, which uses no ports. It passes its lines to `show` as soon as
-// it has them, since the work that follows may take long.
+// Carries out the player's commands, and leaves the wording to others. It uses no ports, and passes
+// its lines to `show` as soon as it has them, since the work that follows may take long.
 import random
 import ./advice
 import ./board
@@ -24,11 +24,7 @@ pub type Session {
   claim if @survey is some(listed) { listed.covers(@contest.game.setup) }
 
 pub fn Session.open(setup: Setup, side: Side, rng: random.Rng, show: fn([Text])) -> Session {
-  show([
-    "Crows at the Pitchers",
-    "Type 2b to drop a pebble of size 2 in pitcher b, and b to drink from it.",
-    "Type rules to learn the game, handicap to make it fair, or help for all the commands.",
-  ])
+  show([phrases.greeting])
 
   // Nothing is solved until `start` gives the computer its crow.
   var solver = Solver.new()
@@ -69,7 +65,7 @@ pub fn Session.respond(edit self, line: Str, show: fn([Text])) -> Next {
   }
 
   parsed = command.parse(line) else {
-    show(["I don't understand that. Type help for the commands."])
+    show([phrases.not_understood])
     return :stay
   }
 
@@ -87,7 +83,7 @@ pub fn Session.respond(edit self, line: Str, show: fn([Text])) -> Next {
     :list_handicaps => show(@list_handicaps())
     :take_handicap(number) => @take_handicap(number, show)
     :board => show(@view())
-    :setups => show(setup_list())
+    :setups => show(phrases.setup_list())
     :rules => show([phrases.rules])
     :help => show([phrases.help])
     :quit => return :leave
@@ -108,9 +104,10 @@ fn Session.start(edit self, setup: Setup, computer: Crow?, show: fn([Text])) {
     final_lead(@contest.game, :long) == handicap.long_lead(setup)
   }
 
-  show(["", "New game: {setups.describe(setup)}"])
+  show(["", phrases.new_game(setup)])
   @switch_to(Game.new(setup), computer)
-  @introduce(show)
+  if computer is some(crow) { show([phrases.introduction(crow, @contest.prediction)]) }
+  @let_computer_play(show)
 }
 
 // Puts a new game or a replay in the place of the one that's being played.
@@ -125,23 +122,6 @@ fn Session.switch_to(edit self, take game: Game, computer: Crow?) {
   if not (is_replay and is_small(game.position)) { @solver = Solver.new() }
 
   @contest = Contest.new(game, computer, edit @solver)
-}
-
-fn Session.introduce(edit self, show: fn([Text])) {
-  claim goes_on_from(old @contest, @contest) and @survey == old @survey
-  claim keeps_result(old @contest, @contest)
-
-  if @contest.computer is some(crow) {
-    outlook = if @contest.prediction is some(prediction) {
-      "I've solved this setup, and {phrases.promise(prediction)}."
-    } else {
-      "This setup is too large to solve, so I'll be guessing for a while."
-    }
-
-    show(["You're {crow.rival().title} and I'm {crow.title}. {outlook}"])
-  }
-
-  @let_computer_play(show)
 }
 
 fn Session.new_game(edit self, words: Str, show: fn([Text])) {
@@ -173,16 +153,12 @@ fn Session.take_handicap(edit self, number: Int, show: fn([Text])) {
   }
 
   survey = @find_handicaps() else return show([phrases.no_fair_handicap])
-  if not (1 <= number <= survey.offers.size) {
-    return show(["There's no handicap {number}. Type handicap for the list."])
-  }
+  if not (1 <= number <= survey.offers.size) { return show([phrases.no_such_handicap(number)]) }
 
-  if survey.number_of(@contest.game.setup) is not none {
-    show(["The last handicap is taken back."])
-  }
+  if survey.number_of(@contest.game.setup) is not none { show([phrases.handicap_taken_back]) }
 
   offer = survey.offers[number - 1]
-  show(["{phrases.handicap_changes(offer.handicap, survey.setup)} Best play is now a draw."])
+  show([phrases.handicap_taken(offer.handicap, survey.setup)])
   @start(offer.setup, @contest.computer, show)
 }
 
@@ -220,7 +196,7 @@ fn Session.stop(edit self, show: fn([Text])) {
 fn Session.undo(edit self, show: fn([Text])) {
   computer = @contest.computer
   index = @contest.game.turns.find_last_where(turn => computer != turn.crow)
-    else return show(["You have no move to take back."])
+    else return show([phrases.nothing_to_undo])
   @retry(index + 1, show)
 }
 
@@ -241,12 +217,12 @@ fn Session.retry(edit self, number: Int, show: fn([Text])) {
   }
 
   if not (1 <= number <= @contest.game.turns.size) {
-    return show(["There's no move {number} to retry."])
+    return show([phrases.no_move_to_retry(number)])
   }
 
-  show(["Back to move {number}."])
+  show([phrases.going_back(number)])
   @switch_to(@contest.game.replayed(number - 1), @contest.computer)
-  if @contest.prediction is some(prediction) { show(["From here, {phrases.promise(prediction)}."]) }
+  if @contest.prediction is some(prediction) { show([phrases.fresh_promise(prediction)]) }
 
   @let_computer_play(show)
 }
@@ -280,11 +256,4 @@ spec fn goes_on_from(earlier: Contest, later: Contest) -> Bool {
 spec fn keeps_result(earlier: Contest, later: Contest) -> Bool {
   not is_within_effort(earlier.game.position)
     or final_lead(later.game, :long) == final_lead(earlier.game, :long)
-}
-
-fn setup_list() -> List<Text> {
-  var lines = setups.Named.all.map(named => "{named.name.pad_end(8)} {named.summary}")
-  lines.push("random   three pitchers and seven pebbles, dealt afresh")
-  lines.push("These words can follow a name. With no name, they change the garden.")
-  lines + setups.Key.all.map(key => "  {key.form}")
 }
