@@ -37,31 +37,24 @@ pub fn Session.open(setup: Setup, side: Side, rng: random.Rng, show: fn([Text]))
 pub type Next = stay | leave
 
 pub fn Session.respond(edit self, line: Str, show: fn([Text])) -> Next {
+  spec typed = command.parse(line)
+  spec before = old @contest.game
+
   // Only a new setup or a handicap changes the setup, so a fair game stays fair.
-  claim if command.parse(line) returns typed {
-    if typed is not some(:new_game(_) | :take_handicap(_)) {
-      @contest.game.setup == old @contest.game.setup
-    }
+  claim if typed is not some(:new_game(_) | :take_handicap(_)) {
+    @contest.game.setup == before.setup
   }
 
   // Asking why changes only what the solver remembers, which none of its answers depend on.
-  claim if command.parse(line) returns typed {
-    if typed is some(:why(_)) { identical(self, Session { ..old self, solver: @solver }) }
-  }
+  claim if typed is some(:why(_)) { identical(self, Session { ..old self, solver: @solver }) }
 
   // Nothing but `stop` stops a game, so the computer never does.
-  claim if command.parse(line) returns typed {
-    if typed is not some(:stop) and not old @contest.game.is_stopped {
-      not @contest.game.is_stopped
-    }
-  }
+  claim if typed is not some(:stop) and not before.is_stopped { not @contest.game.is_stopped }
 
   // A game that's over keeps its result, until the player goes back or starts afresh.
-  claim if command.parse(line) returns typed {
-    if (old @contest).game.is_over()
-        and typed is not some(:undo | :retry(_) | :new_game(_) | :play(_) | :take_handicap(_)) {
-      @contest == old @contest
-    }
+  claim if before.is_over()
+      and typed is not some(:undo | :retry(_) | :new_game(_) | :play(_) | :take_handicap(_)) {
+    @contest == old @contest
   }
 
   parsed = command.parse(line) else {
@@ -116,10 +109,11 @@ fn Session.switch_to(edit self, take game: Game, computer: Crow?) {
   proved require if @survey is some(listed) { listed.covers(game.setup) }
   claim @contest.game == old game and @contest.computer == computer and @survey == old @survey
 
-  // From a small position of the same setup, a replay meets much of what the solver knows. From a
-  // large one, each game ends in other positions, so the table would only grow.
-  is_replay = game.setup.start() == @contest.game.setup.start()
-  if not (is_replay and is_small(game.position)) { @solver = Solver.new() }
+  // From a small position with the same start, play meets much of what the solver knows, whether
+  // it's a replay or a new game. From a large one, each game ends in other positions, so the table
+  // would only grow.
+  has_same_start = game.setup.start() == @contest.game.setup.start()
+  if not (has_same_start and is_small(game.position)) { @solver = Solver.new() }
 
   @contest = Contest.new(game, computer, edit @solver)
 }
