@@ -34,6 +34,9 @@ pub fn Setup.start(self) -> Position {
   // The crow that's named first begins, unless it has no move.
   claim (result.turn == @first) == result.can_move(@first)
 
+  // A game is over from the start only if neither crow has a move.
+  claim result.is_over() == not any crow: Crow { result.can_move(crow) }
+
   Position.new(@rules, @pitchers, @heap, @first)
 }
 

@@ -1,9 +1,8 @@
 // Finds changes to a setup that make it a draw.
-import ./game { Game, HeadStart, Setup, heavy_pebbles_change_nothing }
-import ./outlook { final_lead }
+import ./game { HeadStart, Setup, heavy_pebbles_change_nothing }
 import ./pitcher { Measure }
 import ./position { Body, Crow }
-import ./setups
+import ./setups { is_playable }
 import ./solver { Solver, is_small, is_within_effort, worth_to }
 
 pub type Handicap =
@@ -25,10 +24,6 @@ pub type Offer { pub readonly handicap: Handicap, pub readonly setup: Setup }
 
   // The computer can solve it, so it will hold a player to that draw.
   claim is_within_effort(@setup.start())
-
-pub proof fn an_offered_game_is_a_draw(offer: Offer, crow: Crow) {
-  claim final_lead(Game.new(offer.setup), crow) == 0
-}
 
 // Whether `changed` is the setup with the handicap's change, and with no other.
 pub spec fn is_applied(setup: Setup, handicap: Handicap, changed: Setup) -> Bool {
@@ -91,7 +86,7 @@ proof fn idle_handicap_changes_nothing(setup: Setup, handicap: Handicap, changed
 }
 
 pub spec fn can_be_offered(setup: Setup) -> Bool {
-  setups.is_playable(setup.start()) and is_within_effort(setup.start()) and long_lead(setup) == 0
+  is_playable(setup.start()) and is_within_effort(setup.start()) and long_lead(setup) == 0
 }
 
 // How a setup ends under best play, and the ways to even it up.
@@ -122,12 +117,8 @@ pub fn survey(setup: Setup, edit solver: Solver) -> Survey? {
   }
 
   // No handicap makes a draw by leaving nothing to play.
-  claim if result is some(found)
-      and setups.is_playable(setup.start())
-      and not setup.start().is_over() {
-    every offer in found.offers {
-      setups.is_playable(offer.setup.start()) and not offer.setup.start().is_over()
-    }
+  claim if result is some(found) and is_playable(setup.start()) {
+    every offer in found.offers { is_playable(offer.setup.start()) }
   }
 
   // A head start can even up any setup, and it's listed first.
@@ -139,7 +130,7 @@ pub fn survey(setup: Setup, edit solver: Solver) -> Survey? {
   claim if result is some(found) and found.long_lead != 0 and worth_to(:long, setup.start()) != 0 {
     every handicap: Handicap {
       if is_tried(setup, handicap) {
-        if apply(setup, handicap) returns changed {
+        if with_handicap(setup, handicap) returns changed {
           if can_be_offered(changed) {
             any offer in found.offers { offer.handicap == handicap }
           }
@@ -236,31 +227,25 @@ fn heap_changes(setup: Setup) -> List<Handicap> {
 
 fn offer_if_fair(setup: Setup, handicap: Handicap) -> Offer? {
   proved require is_tried(setup, handicap)
-  claim (result is not none) == can_be_offered(apply(setup, handicap))
+  claim (result is not none) == can_be_offered(with_handicap(setup, handicap))
   claim if result is some(offer) {
-    offer.handicap == handicap and offer.setup == apply(setup, handicap)
+    offer.handicap == handicap
+      and offer.setup == with_handicap(setup, handicap)
+      and is_applied(setup, handicap, offer.setup)
   }
 
-  claim if result is some(offer) {
-    is_applied(setup, handicap, offer.setup)
-      and setups.is_playable(offer.setup.start())
-      and not offer.setup.start().is_over()
-  }
-
-  changed = apply(setup, handicap)
+  changed = with_handicap(setup, handicap)
   start = changed.start()
   if setups.flaw(start) is not none or not is_small(start) { return none }
 
   // Each candidate has its own solver, so that only one table is in memory at a time.
   var solver = Solver.new()
-  is_fair = solver.has_worth(:long, start, -changed.head_start.lead(:long))
-  if is_fair { Offer { handicap, setup: changed } } else { none }
+  if solver.has_worth(:long, start, 0) { Offer { handicap, setup: changed } } else { none }
 }
 
-fn apply(setup: Setup, handicap: Handicap) -> Setup {
+fn with_handicap(setup: Setup, handicap: Handicap) -> Setup {
   proved require if handicap is :without_pebble(pebble) { setup.heap.has(pebble) }
   claim is_applied(setup, handicap, result)
-  claim if setups.is_playable(result.start()) { not result.start().is_over() }
 
   var changed = Setup { ..setup, head_start: HeadStart {} }
   match handicap {

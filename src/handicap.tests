@@ -1,8 +1,9 @@
 // Examples of handicaps. The comparisons with the plain model are in handicap_model.tests.
+import ./command { Side }
 import ./conversation { after_typing }
+import ./game { Game }
 import ./phrases
 import ./samples { setup_of }
-import ./command { Side }
 
 fn survey_of(words: Str) -> Survey? {
   var solver = Solver.new()
@@ -11,15 +12,15 @@ fn survey_of(words: Str) -> Survey? {
 
 test "each handicap changes just what it says" {
   porch = setup_of("porch")
-  expect apply(porch, :head_start(HeadStart { crow: :strong, sips: 2 }))
+  expect with_handicap(porch, :head_start(HeadStart { crow: :strong, sips: 2 }))
     == setup_of("porch head-start=strong:2")
-  expect apply(porch, :first_move(:strong)) == setup_of("porch first=strong")
-  expect apply(porch, :beak(:long, 4)) == setup_of("porch beaks=4,2")
-  expect apply(porch, :beak(:strong, 1)) == setup_of("porch beaks=3,1")
-  expect apply(porch, :lift(:long, 4)) == setup_of("porch lifts=4,5")
-  expect apply(porch, :lift(:strong, 4)) == setup_of("porch lifts=3,4")
-  expect apply(porch, :without_pebble(1)) == setup_of("porch heap=1,2,3,5")
-  expect apply(porch, :extra_pebble(3)) == setup_of("porch heap=1,1,2,3,3,5")
+  expect with_handicap(porch, :first_move(:strong)) == setup_of("porch first=strong")
+  expect with_handicap(porch, :beak(:long, 4)) == setup_of("porch beaks=4,2")
+  expect with_handicap(porch, :beak(:strong, 1)) == setup_of("porch beaks=3,1")
+  expect with_handicap(porch, :lift(:long, 4)) == setup_of("porch lifts=4,5")
+  expect with_handicap(porch, :lift(:strong, 4)) == setup_of("porch lifts=3,4")
+  expect with_handicap(porch, :without_pebble(1)) == setup_of("porch heap=1,2,3,5")
+  expect with_handicap(porch, :extra_pebble(3)) == setup_of("porch heap=1,1,2,3,3,5")
 }
 
 test "a fair setup needs no handicap, and a large one can't be given one" {

@@ -140,7 +140,7 @@ fn Session.take_handicap(edit self, number: Int, show: fn([Text])) {
   claim if old @survey is not none { @survey == old @survey }
   claim if @survey is some(listed) and listed.offers.get(number - 1) is some(chosen) {
     @contest.game.setup == chosen.setup
-      and final_lead(@contest.game, :long) == 0
+      and (every crow: Crow { final_lead(@contest.game, crow) == 0 })
       and not @contest.game.is_stopped
   } else {
     @contest == old @contest

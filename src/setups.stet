@@ -50,27 +50,27 @@ pub fn Problem.message(self) -> Text {
   }
 }
 
-// Long's beak is longer, Strong lifts more, and some crow has a move.
-pub spec fn is_playable(position: Position) -> Bool {
-  position.rules.long.beak > position.rules.strong.beak
-    and position.rules.strong.lift > position.rules.long.lift
-    and any crow: Crow { position.can_move(crow) }
+// Long's beak is longer, Strong lifts more, and the crow that begins has a move.
+pub spec fn is_playable(start: Position) -> Bool {
+  start.rules.long.beak > start.rules.strong.beak
+    and start.rules.strong.lift > start.rules.long.lift
+    and not start.is_over()
 }
 
-// Returns why a game can't begin from a position, or none if it can.
-pub fn flaw(position: Position) -> Problem? {
-  claim (result is none) == is_playable(position)
+// Returns why a game can't begin from a setup's starting position, or none if it can.
+pub fn flaw(start: Position) -> Problem? {
+  claim (result is none) == is_playable(start)
 
-  rules = position.rules
+  rules = start.rules
   if rules.long.beak <= rules.strong.beak { return :beak_not_longer }
   if rules.strong.lift <= rules.long.lift { return :lift_not_greater }
-  if not position.can_move(:long) and not position.can_move(:strong) { return :no_moves }
+  if start.is_over() { return :no_moves }
   none
 }
 
 // Reads a setup's name, which is garden if it's left out, and then any changes to it.
 pub fn parse(text: Str, edit rng: random.Rng) -> Setup {
-  claim if succeeds { is_playable(result.start()) and not result.start().is_over() }
+  claim if succeeds { is_playable(result.start()) }
 
   var setup = Setup { rules: usual_rules, pitchers: [], heap: Pebbles.of([]) }
   apply_words(edit setup, Named.garden.words)
