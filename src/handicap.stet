@@ -1,5 +1,8 @@
 // Finds changes to a setup that make it a draw.
+part proofs/heavy_handicaps
+
 import ./game { HeadStart, Setup, heavy_pebbles_change_nothing }
+import ./pebbles { Pebbles }
 import ./pitcher { Measure }
 import ./position { Body, Crow }
 import ./setups { is_playable }
@@ -13,10 +16,6 @@ pub type Handicap =
   | without_pebble(Measure)
   | extra_pebble(Measure)
 
-pub spec fn long_lead(setup: Setup) -> Int {
-  setup.head_start.lead(:long) + worth_to(:long, setup.start())
-}
-
 // The setup is the one to play, with the handicap already in it.
 pub type Offer { pub readonly handicap: Handicap, pub readonly setup: Setup }
   // A handicap called fair produces a draw under best play.
@@ -24,70 +23,6 @@ pub type Offer { pub readonly handicap: Handicap, pub readonly setup: Setup }
 
   // The computer can solve it, so it will hold a player to that draw.
   claim is_within_effort(@setup.start())
-
-// Whether `changed` is the setup with the handicap's change, and with no other.
-pub spec fn is_applied(setup: Setup, handicap: Handicap, changed: Setup) -> Bool {
-  first = if handicap is :first_move(crow) { crow } else { setup.first }
-  (before, after) = (setup.heap.sizes, changed.heap.sizes)
-  has_heap = match handicap {
-    :without_pebble(pebble) => is_permutation(after + [pebble], before)
-    :extra_pebble(pebble) => is_permutation(after, before + [pebble])
-    else => after == before
-  }
-
-  has_head_start = if handicap is :head_start(given) {
-    changed.head_start == given
-  } else {
-    changed.head_start.sips == 0
-  }
-
-  has_heap
-    and has_head_start
-    and changed.pitchers == setup.pitchers
-    and changed.first == first
-    and changed.rules.has_splash == setup.rules.has_splash
-    and changed.rules.long == body_with(handicap, :long, setup.rules.long)
-    and changed.rules.strong == body_with(handicap, :strong, setup.rules.strong)
-}
-
-spec fn body_with(handicap: Handicap, crow: Crow, body: Body) -> Body {
-  match handicap {
-    :beak(whose, rows) if whose == crow => Body { ..body, beak: rows }
-    :lift(whose, largest) if whose == crow => Body { ..body, lift: largest }
-    else => body
-  }
-}
-
-// The handicaps that are tried, besides a head start.
-pub spec fn is_tried(setup: Setup, handicap: Handicap) -> Bool {
-  match handicap {
-    :head_start(_) => false
-    :first_move(crow) => crow != setup.first
-    :beak(crow, rows) => (rows - setup.rules.body(crow).beak).abs() == 1
-    :lift(crow, largest) => (largest - setup.rules.body(crow).lift).abs() == 1
-    :without_pebble(pebble) | :extra_pebble(pebble) => setup.heap.has(pebble)
-  }
-}
-
-// Whether a handicap only adds or takes away a pebble that nobody can lift, which changes no
-// result.
-spec fn is_idle(setup: Setup, handicap: Handicap) -> Bool {
-  handicap is :without_pebble(pebble) | :extra_pebble(pebble)
-    and not setup.rules.is_liftable(pebble)
-}
-
-proof fn idle_handicap_changes_nothing(setup: Setup, handicap: Handicap, changed: Setup) {
-  require is_idle(setup, handicap) and is_applied(setup, handicap, changed)
-  claim long_lead(changed) == worth_to(:long, setup.start())
-
-  // Either way, one of the two setups is the other with one more heavy pebble.
-  if handicap is :extra_pebble(pebble) { heavy_pebbles_change_nothing(setup, changed, [pebble]) }
-  if handicap is :without_pebble(pebble) { heavy_pebbles_change_nothing(changed, setup, [pebble]) }
-}
-
-pub spec fn can_be_offered(setup: Setup) -> Bool {
-  is_playable(setup.start()) and is_within_effort(setup.start()) and long_lead(setup) == 0
-}
 
 // How a setup ends under best play, and the ways to even it up.
 pub data Survey { setup: Setup, long_lead: Int, offers: List<Offer> }
@@ -150,32 +85,34 @@ pub fn survey(setup: Setup, edit solver: Solver) -> Survey? {
   var offers: List<Offer> = [
     Offer { handicap: :head_start(head_start), setup: Setup { ..setup, head_start } },
   ]
-  if gain != 0 {
-    // So leaving out the idle handicaps loses none that's fair.
-    prove every handicap: Handicap, changed: Setup {
-      if is_idle(setup, handicap) and is_applied(setup, handicap, changed) {
-        long_lead(changed) == gain
-      }
-    } by {
-      idle_handicap_changes_nothing(setup, handicap, changed)
-    }
 
+  // If only its head start makes the setup unfair, dropping that is the one offer.
+  if gain != 0 {
     offers += candidates(setup).filter_map(handicap => offer_if_fair(setup, handicap))
   }
 
   Survey { setup, long_lead: lead, offers }
 }
 
-// Lists the smallest changes of each kind, whether or not they help. Each costs a whole search,
-// so the idle ones are left out.
+// Lists the smallest changes of each kind, whether or not they help. Each costs a whole search, so
+// it only adds or takes away the pebbles that are in play.
 fn candidates(setup: Setup) -> List<Handicap> {
-  claim every handicap: Handicap {
-    result.has(handicap) == (is_tried(setup, handicap) and not is_idle(setup, handicap))
+  claim every handicap in result { is_tried(setup, handicap) }
+
+  // A change that's left out makes no difference to the result, so it can't even a setup up.
+  claim every handicap: Handicap, changed: Setup {
+    if is_tried(setup, handicap)
+        and not result.has(handicap)
+        and is_applied(setup, handicap, changed) {
+      long_lead(changed) == worth_to(:long, setup.start())
+    }
+  } by {
+    heavy_handicap_changes_nothing(setup, handicap, changed)
   }
 
   var handicaps: List<Handicap> = [:first_move(setup.first.rival())]
   handicaps += body_changes(setup, :long) + body_changes(setup, :strong)
-  handicaps + heap_changes(setup)
+  handicaps + heap_changes(setup.start().heap)
 }
 
 fn body_changes(setup: Setup, crow: Crow) -> List<Handicap> {
@@ -196,19 +133,13 @@ fn body_changes(setup: Setup, crow: Crow) -> List<Handicap> {
   handicaps
 }
 
-fn heap_changes(setup: Setup) -> List<Handicap> {
+fn heap_changes(heap: Pebbles) -> List<Handicap> {
   claim every handicap: Handicap {
     result.has(handicap)
-      == (handicap is :without_pebble(_) | :extra_pebble(_)
-        and is_tried(setup, handicap)
-        and not is_idle(setup, handicap))
+      == (handicap is :without_pebble(size) | :extra_pebble(size) and heap.has(size))
   }
 
-  sizes = Set.of(setup.heap.smallest_first().filter(pebble => setup.rules.is_liftable(pebble)))
-  prove every size: Measure {
-    sizes.has(size) == (setup.heap.has(size) and setup.rules.is_liftable(size))
-  }
-
+  sizes = Set.of(heap.smallest_first())
   var handicaps = List<Handicap>()
   for pebble in sizes {
     invariant every handicap: Handicap {
@@ -260,4 +191,57 @@ fn with_handicap(setup: Setup, handicap: Handicap) -> Setup {
   }
 
   changed
+}
+
+// Long's lead at the end, under best play from the start.
+pub spec fn long_lead(setup: Setup) -> Int {
+  setup.head_start.lead(:long) + worth_to(:long, setup.start())
+}
+
+// Whether `changed` is the setup with the handicap's change, and with no other.
+pub spec fn is_applied(setup: Setup, handicap: Handicap, changed: Setup) -> Bool {
+  first = if handicap is :first_move(crow) { crow } else { setup.first }
+  (before, after) = (setup.heap.sizes, changed.heap.sizes)
+  has_heap = match handicap {
+    :without_pebble(pebble) => is_permutation(after + [pebble], before)
+    :extra_pebble(pebble) => is_permutation(after, before + [pebble])
+    else => after == before
+  }
+
+  has_head_start = if handicap is :head_start(given) {
+    changed.head_start == given
+  } else {
+    changed.head_start.sips == 0
+  }
+
+  has_heap
+    and has_head_start
+    and changed.pitchers == setup.pitchers
+    and changed.first == first
+    and changed.rules.has_splash == setup.rules.has_splash
+    and changed.rules.long == body_with(handicap, :long, setup.rules.long)
+    and changed.rules.strong == body_with(handicap, :strong, setup.rules.strong)
+}
+
+spec fn body_with(handicap: Handicap, crow: Crow, body: Body) -> Body {
+  match handicap {
+    :beak(whose, rows) if whose == crow => Body { ..body, beak: rows }
+    :lift(whose, largest) if whose == crow => Body { ..body, lift: largest }
+    else => body
+  }
+}
+
+// The handicaps that are tried, besides a head start.
+pub spec fn is_tried(setup: Setup, handicap: Handicap) -> Bool {
+  match handicap {
+    :head_start(_) => false
+    :first_move(crow) => crow != setup.first
+    :beak(crow, rows) => (rows - setup.rules.body(crow).beak).abs() == 1
+    :lift(crow, largest) => (largest - setup.rules.body(crow).lift).abs() == 1
+    :without_pebble(pebble) | :extra_pebble(pebble) => setup.heap.has(pebble)
+  }
+}
+
+pub spec fn can_be_offered(setup: Setup) -> Bool {
+  is_playable(setup.start()) and is_within_effort(setup.start()) and long_lead(setup) == 0
 }
