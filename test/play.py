@@ -1,74 +1,99 @@
 #!/usr/bin/env python3
-"""Plays whole games with the built program through pipes, and checks the rules from what it prints."""
+"""Plays games with the built program through pipes, and checks the rules from what it prints."""
 import itertools
-import os
 import random
 import re
-import signal
-import subprocess
 
-from replies import legal_moves, read_reply
-
-signal.alarm(300)  # A reply that's never flushed would otherwise hang this script.
+from program import Program
+from replies import legal_moves, predictions
 
 
-def predictions(reply):
-    found = re.findall(r"I'll (?:win by at least (\d+)|lose by at most (\d+)|get at least a draw)", reply)
-    return [int(win or 0) - int(loss or 0) for win, loss in found]
+class Game:
+    """A game against the computer, in which each board is checked as it's shown."""
 
+    def __init__(self, setup, side):
+        self.setup, self.side = setup, side
+        self.program = Program(side, setup)
+        opening = self.program.read_reply()
+        self.shapes = [tuple(map(int, found)) for found in re.findall(r"(\d+)x(\d+):(\d+)", opening)]
+        self.stones = [0] * len(self.shapes)
+        self.promised = []
+        self.take_in(opening)
 
-def play(setup, side, rng, stop_from=None):
-    """Tries to stop on each turn from the player's turn `stop_from`. Returns the replies to that."""
-    command = [os.environ["PROGRAM"], "--play", side, setup]
-    with subprocess.Popen(command, stdin=subprocess.PIPE, stdout=subprocess.PIPE, text=True) as program:
-        reply = read_reply(program)
-        shapes = [tuple(map(int, found)) for found in re.findall(r"(\d+)x(\d+):(\d+)", reply)]
-        stones = [0] * len(shapes)
-        promised, stops = [], []
-        for turn in itertools.count():
-            promised += predictions(reply)
-            levels = [tuple(map(int, row)) for row in re.findall(r"^[a-z] +(\d+) +(\d+)  ", reply, re.M)]
-            long, strong = map(int, re.search(r"Sips: Long (\d+), Strong (\d+)", reply).groups())
-            assert long + strong + sum(water for water, _ in levels) == sum(s[2] for s in shapes), reply
+    def take_in(self, reply):
+        """Checks that no water or stone has gone missing, and notes the score and the predictions."""
+        levels = [tuple(map(int, row)) for row in re.findall(r"^[a-z] +(\d+) +(\d+)  ", reply, re.M)]
+        long, strong = map(int, re.search(r"Sips: Long (\d+), Strong (\d+)", reply).groups())
+        assert long + strong + sum(water for water, _ in levels) == sum(s[2] for s in self.shapes), reply
 
-            for size, letter in re.findall(r"drops (\d+) in ([a-z])", reply):
-                stones[ord(letter) - ord("a")] += int(size)
-            assert stones == [w * h - water - room for (w, h, _), (water, room) in zip(shapes, levels)], reply
+        for size, letter in re.findall(r"drops (\d+) in ([a-z])", reply):
+            self.stones[ord(letter) - ord("a")] += int(size)
+        shown = [w * h - water - room for (w, h, _), (water, room) in zip(self.shapes, levels)]
+        assert self.stones == shown, reply
 
-            lead = strong - long if side == "long" else long - strong
-            if "Game over" in reply:
-                break
-            if stop_from is not None and turn >= stop_from:
-                print("stop", file=program.stdin, flush=True)
-                stops.append(read_reply(program))
-                if promised and lead < promised[-1]:
-                    assert predictions(stops[-1]) == promised[-1:], (stops, reply)
-                else:
-                    board = reply[reply.index("\nPitcher") : reply.index("Your move")]
-                    assert stops[-1].startswith("Stopped") and board in stops[-1], (stops, reply)
-                    reply = stops[-1]
-                    continue
-            print(rng.choice(legal_moves(reply, side)), file=program.stdin, flush=True)
-            reply = read_reply(program)
+        self.reply = reply
+        self.promised += predictions(reply)
+        self.long_lead = long - strong
 
-        winner = "Long" if long > strong else "Strong"
-        result = f"{winner} wins by {abs(lead)}" if lead else "it's a draw"
-        assert reply.endswith(f"Game over: {result}.\n"), reply
+    def computers_lead(self):
+        return -self.long_lead if self.side == "long" else self.long_lead
+
+    def is_over(self):
+        return "Game over" in self.reply
+
+    def move(self, rng):
+        self.take_in(self.program.reply_to(rng.choice(legal_moves(self.reply))))
+
+    def try_to_stop(self):
+        """Checks that it's refused just when the computer is short of its prediction. Returns the reply."""
+        reply = self.program.reply_to("stop")
+        if self.promised and self.computers_lead() < self.promised[-1]:
+            assert predictions(reply) == self.promised[-1:], (reply, self.reply)
+        else:
+            board = self.reply[self.reply.index("\nPitcher") : self.reply.index("Your move")]
+            assert reply.startswith("Stopped") and board in reply, (reply, self.reply)
+            self.take_in(reply)
+        return reply
+
+    def finish(self):
+        """Checks the result against the sips and the predictions."""
+        winner = "Long" if self.long_lead > 0 else "Strong"
+        result = f"{winner} wins by {abs(self.long_lead)}" if self.long_lead else "it's a draw"
+        assert self.reply.endswith(f"Game over: {result}.\n"), self.reply
 
         # Only a game that's stopped while it's still too large ends with no prediction.
-        assert promised or (setup == "market" and reply.startswith("Stopped")), reply
-        assert promised == sorted(promised) and all(lead >= least for least in promised), (promised, reply)
-        program.communicate("quit\n")
-        assert program.returncode == 0
-        return stops
+        assert self.promised or (self.setup == "market" and self.reply.startswith("Stopped")), self.reply
+        assert self.promised == sorted(self.promised), (self.promised, self.reply)
+        assert all(self.computers_lead() >= least for least in self.promised), (self.promised, self.reply)
+
+        self.program.type("quit")
+        assert self.program.finish().exit_code == 0
+
+
+def test_whole_games(rng):
+    for side, setup in itertools.product(["long", "strong"], ["porch", "garden", "orchard"] * 5 + ["market"]):
+        game = Game(setup, side)
+        while not game.is_over():
+            game.move(rng)
+        game.finish()
+
+
+def test_stops(rng):
+    """After a few moves, the player tries to stop on every turn."""
+    replies = []
+    for side, setup, count in itertools.product(["long", "strong"], ["porch", "garden", "market"], [0, 2, 4]):
+        game = Game(setup, side)
+        for turn in itertools.count():
+            if turn >= count and not game.is_over():
+                replies.append(game.try_to_stop())
+            if game.is_over():
+                break
+            game.move(rng)
+        game.finish()
+
+    assert {reply.split()[0] for reply in replies} == {"Stopped", "We"}
 
 
 rng = random.Random(1)
-for side in ["long", "strong"]:
-    for setup in ["porch", "garden", "orchard"] * 5 + ["market"]:
-        play(setup, side, rng)
-
-replies = []
-for side, setup, turn in itertools.product(["long", "strong"], ["porch", "garden", "market"], [0, 2, 4]):
-    replies += play(setup, side, rng, stop_from=turn)
-assert {reply.split()[0] for reply in replies} == {"Stopped", "We"}
+test_whole_games(rng)
+test_stops(rng)

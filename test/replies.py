@@ -2,24 +2,23 @@
 import re
 
 
-def read_reply(program):
-    """Returns the lines up to the next prompt or refused stop, or to the end of the game."""
-    reply = ""
-    while True:
-        line = program.stdout.readline()
-        assert line, f"the program stopped after:\n{reply}"
-        reply += line
-        if line.startswith(("Your move", "We can't stop", "Game over", "Long to move", "Strong to move")):
-            return reply
+def legal_moves(reply):
+    """Lists the moves that the board allows the crow that's prompted."""
+    is_long = "Long" in reply.splitlines()[-1]
+    pebbles = []
+    for group in re.search(r"^Heap: (.*)", reply, re.M)[1].split(" and "):
+        if not ("too heavy" in group or is_long and "Strong only" in group):
+            pebbles += map(int, re.findall(r"\d+", group))
 
-
-def legal_moves(reply, side):
-    rows = re.findall(r"^([a-z]) +(\d+) +(\d+)  (.+?)  +(.+)$", reply, re.M)
-    pebbles = [int(size) for size in re.findall(r"\d+", re.search(r"^Heap: .*", reply, re.M)[0])]
     moves = []
-    for letter, _, room, long, strong in rows:
-        if "can drink" in (long if side == "long" else strong):
+    for letter, room, long, strong in re.findall(r"^([a-z]) +\d+ +(\d+)  (.+?)  +(.+)$", reply, re.M):
+        if "can drink" in (long if is_long else strong):
             moves.append(f"drink {letter}")
-        most = min(int(room), 3 if side == "long" else 5)
-        moves += [f"drop {size} {letter}" for size in pebbles if size <= most]
+        moves += [f"drop {size} {letter}" for size in pebbles if size <= int(room)]
     return moves
+
+
+def predictions(reply):
+    """Lists the leads that the computer promises."""
+    found = re.findall(r"I'll (?:win by at least (\d+)|lose by at most (\d+)|get at least a draw)", reply)
+    return [int(win or 0) - int(loss or 0) for win, loss in found]
