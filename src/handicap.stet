@@ -238,7 +238,7 @@ pub spec fn is_tried(setup: Setup, handicap: Handicap) -> Bool {
     :first_move(crow) => crow != setup.first
     :beak(crow, rows) => (rows - setup.rules.body(crow).beak).abs() == 1
     :lift(crow, largest) => (largest - setup.rules.body(crow).lift).abs() == 1
-    :without_pebble(pebble) | :extra_pebble(pebble) => setup.heap.has(pebble)
+    :without_pebble(pebble) | :extra_pebble(pebble) => setup.heap.sizes.has(pebble)
   }
 }
 

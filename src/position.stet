@@ -224,7 +224,7 @@ pub spec fn is_legal(position: Position, crow: Crow, move: Move) -> Bool {
   body = position.rules.body(crow)
   match move {
     :drop(pebble, at) => position.pitchers.get(at) is some(pitcher)
-      and position.heap.has(pebble)
+      and position.heap.sizes.has(pebble)
       and pebble <= body.lift
       and pitcher.stones + pitcher.water + pebble <= pitcher.width * pitcher.height
     :drink(at) => position.pitchers.get(at) is some(pitcher) and pitcher.reach(body.beak) > 0
