@@ -18,12 +18,12 @@ None.
 8. A position that's small enough to solve stays so after every move.
 9. Every line of play that `why` shows can really be played, gives nothing away after its first
    move, and reaches the sips and result that it states.
-10. Asking why changes nothing: not the game, the prediction, the handicaps, or what the computer
-    plays next.
+10. Asking why changes nothing: not the game, the prediction, the handicaps, the next random setup
+    or what the computer plays next.
 11. Stopping isn't a move. It has no number, shifts no water or pebble, and is never blamed, hinted
     or done by the computer. Its result is exactly the `Sips:` line that's shown with it.
 12. Pebbles that nobody can lift never change whether a position is solved, or its predictions,
-    hints, guesses and verdicts. They're shown in the heap, and dropping one is refused as too heavy.
+    hints, guesses and verdicts. They're still shown, and dropping one is refused as too heavy.
 
 ## Other rules
 **Setups and play**
@@ -35,6 +35,7 @@ None.
 - The computer predicts its lead, and promises no number of sips. When a player's mistake raises the
   prediction, the computer says so at once.
 - Of several best moves, the one that's named or played is the first that `moves` lists.
+- `new` and `handicap N` keep the player's side.
 - `undo` and `retry` replay the game from its start, so they aren't moves and take no pebble out of
   a pitcher. The computer predicts afresh for the replay.
 - A stopped game is over like any other, until `undo` or `retry` goes back to one of its moves or a

@@ -1,6 +1,8 @@
 // These tests run the real main on a simulated machine.
 import server/scenarios { CommandResult, run_command }
 
+const readme: [u8] = embed "../README.md"
+
 fn with_tool(scene: fn()) { scenarios.run(main, autostart: false, scene) }
 
 test "the command line chooses the setup" with scenarios {
@@ -46,5 +48,19 @@ test "it greets the player, and exit leaves as quit does" with scenarios {
       1. Long drops 2 in b.
       """)
     expect run_command("--play strong porch", input: "exit\nrules\n") == opened
+  })
+}
+
+test "the example in README.md runs as shown" with scenarios {
+  with_tool(() => {
+    (_, some(rest)) =
+      readme.utf8_lossy().cut_text("```\n$ tmp/main ") else panic("it has an example")
+    lines = rest.cut_text("```").0.lines()
+    typed = lines[1..].filter_map(line => line.strip_prefix("> "))
+    shown = lines[1..].filter(line => not line.starts_with("> "))
+
+    // The default side comes first, or run_command would take the setup's words for variables.
+    expect run_command("--play long {lines[0]}", input: typed.join("\n"))
+      == CommandResult { exit_code: 0, stdout: shown.join("\n") + "\n" }
   })
 }
