@@ -231,6 +231,9 @@ fn Session.let_computer_play(edit self, show: fn([Text])) {
   while @contest.is_computers_turn() {
     invariant (old @contest).prediction is none or @contest.prediction == (old @contest).prediction
 
+    // The prover can find this too, but only by a long search.
+    invariant goes_on_from(old @contest, @contest) and keeps_result(old @contest, @contest)
+
     @contest.play_for_computer(edit @solver, news => show([phrases.announcement(news)]))
   }
 
