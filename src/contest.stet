@@ -124,7 +124,13 @@ fn Contest.play(edit self, move: Move, edit solver: Solver, announce: fn(News)) 
   announce(:moved(@game.turns.size, turn, @game.position))
 
   earlier = @prediction
-  @prediction = predict(@game, @computer, edit solver)
+  if edit @prediction is some(predicted) {
+    // A small game stays small, so there's no need to measure it again.
+    predicted.lead = forecast(@game, predicted.crow, edit solver)
+  } else {
+    @prediction = predict(@game, @computer, edit solver)
+  }
+
   if @prediction is some(latest) and earlier != latest and not @game.is_over() {
     announce(if earlier is none { :first_prediction(latest) } else { :raised_prediction(latest) })
   }
